@@ -1,0 +1,76 @@
+// Reads a thrust curve from text that has a time and a thrust on each line. A RASP file (.eng), in
+// which motor data is usually published, is such a text with a header.
+import ./thrust { Curve, CurveError, NonNegative, Point }
+
+pub data BadLine { line_number: Int, problem: Problem }
+
+pub table Problem | message: Str {
+  not_a_point     | "expected a time in seconds and a thrust in newtons"
+  negative        | "a time or a thrust can't be negative"
+  out_of_order    | "the time has to be later than the one before it"
+  second_header   | "only one motor can be in the file, with its header first"
+}
+
+pub type BadCurve = line(BadLine) | no_impulse | impulse_overflows
+
+pub fn BadCurve.message(self) -> Text {
+  match self {
+    :line(bad) => "line {bad.line_number}: {bad.problem.message}"
+    :no_impulse => "the curve has no thrust"
+    :impulse_overflows => "the curve's total impulse is too large to work out"
+  }
+}
+
+const byte_order_mark: [u8] = [0xEF, 0xBB, 0xBF]
+
+// This takes bytes, because the comments in old motor files often aren't UTF-8.
+pub fn parse(contents: [u8]) -> Curve {
+  var points = List<Point>(), line_numbers = List<Int>(), may_have_header = true
+  for index, line in (contents.strip_prefix(byte_order_mark) else contents).split('\n').list() {
+    line_number = index + 1
+    words = line.cut(';').0.words().list()
+    if words.is_empty() { continue }
+
+    if is_header(words) {
+      if not may_have_header {
+        fail BadCurve.line(BadLine { line_number, problem: :second_header })
+      }
+    } else {
+      point = parse_point(words) catch problem {
+        fail BadCurve.line(BadLine { line_number, problem })
+      }
+
+      points.push(point)
+      line_numbers.push(line_number)
+    }
+
+    may_have_header = false
+  }
+
+  Curve.new(points) catch e {
+    fail match e {
+      :out_of_order(index) =>
+        BadCurve.line(BadLine { line_number: line_numbers[index], problem: :out_of_order })
+      :no_impulse => BadCurve.no_impulse
+      :impulse_overflows => BadCurve.impulse_overflows
+    }
+  }
+}
+
+// A header has the motor's name, diameter, length, delays, propellant mass, total mass and maker.
+// A row of nothing but numbers isn't one, so that points run together on a line aren't skipped.
+fn is_header(words: [[u8]]) -> Bool {
+  words.size >= 7
+    and [1, 2, 4, 5].all(at => words[at].to_float() is not none)
+    and words.any(word => word.to_float() is none)
+}
+
+fn parse_point(words: [[u8]]) -> Point {
+  [time, thrust] = words else fail Problem.not_a_point
+  Point { time: parse_number(time), thrust: parse_number(thrust) }
+}
+
+fn parse_number(word: [u8]) -> NonNegative {
+  number = word.to_float() else fail Problem.not_a_point
+  NonNegative.of(number) else fail Problem.negative
+}

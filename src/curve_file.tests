@@ -1,0 +1,53 @@
+import ./helpers { curve_of }
+
+const header = "C6 18 70 3-5-7 0.0108 0.0231 Example\n"
+
+fn complaint(contents: [u8]) -> Text {
+  _ = parse(contents) catch e { return e.message() }
+  "none"
+}
+
+test "reads plain points, and a RASP file" {
+  expected = curve_of([(0.2, 14.0), (1.8, 0.0)])
+  expect parse("0.2 14\n1.8 0") == expected
+  expect parse("; a comment\n{header}   0.2\t14.0 ; the peak\n\n1.8 0.000\n;\n") == expected
+}
+
+test "reads a file that was saved on Windows" {
+  contents = concat([byte_order_mark, "; 20", [0xB0], "C\r\n0.2 14\r\n1.8 0\r\n"])
+  expect parse(contents) == curve_of([(0.2, 14.0), (1.8, 0.0)])
+}
+
+test "a line that isn't a point is refused, even where a header could be" {
+  line = each("0.1", "0.1 x", "0,1 5", "0.1 5 6", "0.1 nan", "0.1 1e999", "1 5 2 5 3 5 4 0")
+  expect complaint("{line}\n9 1\n") == "line 1: expected a time in seconds and a thrust in newtons"
+}
+
+test "each other mistake is named" {
+  expect complaint("1 5\n2 -0.1") == "line 2: a time or a thrust can't be negative"
+  expect complaint("-1 5") == "line 1: a time or a thrust can't be negative"
+  expect complaint("{header}1 5\n;\n1 0")
+    == "line 4: the time has to be later than the one before it"
+  expect complaint("{header}1 5\n{header}2 5")
+    == "line 3: only one motor can be in the file, with its header first"
+  expect complaint(header) == "the curve has no thrust"
+  expect complaint("") == "the curve has no thrust"
+  expect complaint("1e200 1e200") == "the curve's total impulse is too large to work out"
+}
+
+test "points that are written out are read back" (steps: List<(u8, u16)>) {
+  var pairs: List<(F64, F64)> = [(0.5, 3.0)], time = 0.5
+  for (gap, thrust) in steps {
+    time += (F64(gap) + 1.0) / 100.0
+    pairs.push((time, F64(thrust) / 10.0))
+  }
+
+  expect parse(pairs.map(pair => "{pair.0} {pair.1}").join("\n")) == curve_of(pairs)
+}
+
+test "a damaged file is read or refused, with no panic" (position: u16, new_byte: u8?) {
+  var contents = copy "; note\n{header}0.2 14\n0.4 5\n1.8 0\n".bytes
+  index = Int(position) % contents.size
+  if new_byte is some(byte) { contents[index] = byte } else { contents.truncate(index) }
+  _ = complaint(contents)
+}
