@@ -1,0 +1,131 @@
+// Steps a rocket from ignition until it can't climb any higher.
+import ./motion { Rocket, State, Tracked }
+import ./thrust { NonNegative, Point, Segment }
+
+// The highest point of a flight, in meters above the pad and seconds since ignition.
+pub data Apogee { altitude: Tracked, time: Tracked }
+
+pub table FlightError | message: Str {
+  stays_on_pad        | "the rocket stays on the pad, because the thrust never exceeds its weight"
+  intractable         | "the flight is too long or too violent to work out. Check the inputs' units"
+}
+
+const longest_step = 0.01    // s, short enough that a peak can't hide inside a step
+const error_per_step = 1e-7  // m or m/s, or that share of a value that's above 1
+
+// Enough for over five hours of flight. Without a limit, a mistyped input could run for years.
+const spare_steps = 2_000_000
+
+// A rocket that sinks back from below this many meters is still on its launch rod, and can lift off
+// again. That happens when a heavy rocket hops on the igniter's spike.
+const rod_length = 1.0
+
+type Flight {
+  rocket: Rocket,
+  drag_coefficient: NonNegative,
+  state: State,
+  time: F64 = 0.0,
+  step_size: F64 = longest_step,
+  steps_left: Int,
+  highest: Apogee? = none,
+  has_crashed: Bool = false,
+}
+  claim @state.mass.v >= @rocket.dry_mass
+
+// A weak or interrupted burn can have its apogee before burnout, or have several peaks, so this
+// follows the whole burn and returns the highest.
+pub fn fly(rocket: Rocket, drag_coefficient: NonNegative, spare: Size = spare_steps) -> Apogee {
+  segments = rocket.curve.segments
+  var flight = Flight {
+    rocket,
+    drag_coefficient,
+    state: rocket.on_pad(),
+    steps_left: segments.size + spare,
+  }
+
+  for segment in segments {
+    while flight.time < segment.end.time and not flight.has_crashed { flight.advance(segment) }
+  }
+
+  while flight.state.velocity.v > 0.0 {
+    flight.advance(Segment {
+      start: Point { time: flight.time, thrust: 0.0 },
+      end: Point { time: F64.max_value(), thrust: 0.0 },
+    })
+  }
+
+  flight.highest else fail FlightError.stays_on_pad
+}
+
+// Tries one step. It never passes the segment's end, since the thrust has a corner there. If the
+// step isn't accurate enough, time stands still and the next try is shorter.
+fn Flight.advance(edit self, segment: Segment) {
+  to = min(@time + @step_size, segment.end.time)
+  if @steps_left == 0 or to <= @time { fail FlightError.intractable }
+  @steps_left -= 1
+
+  next = @state_at(segment, to)
+  error = step_error(next, @rocket.step(@drag_coefficient, @state, segment, @time, to))
+  if not (error <= error_per_step) {  // An overflow makes the error NaN.
+    @step_size = min(@step_size, to - @time) / 2.0
+    return
+  }
+
+  // A step that's twice as long has 32 times the error.
+  if error * 32.0 < error_per_step { @step_size = min(@step_size * 2.0, longest_step) }
+
+  if @state.velocity.v > 0.0 and next.velocity.v <= 0.0 {
+    peak = @peak_before(segment, to)
+    if not @has_been_above(peak.altitude.v) { @highest = peak }
+  }
+
+  @time = to
+  @state = next
+  if next.altitude.v < 0.0 {
+    @has_crashed = @has_been_above(rod_length)
+    @state = State { ..next, altitude: Tracked(0.0), velocity: Tracked(0.0) }
+  }
+}
+
+fn Flight.has_been_above(self, altitude: F64) -> Bool {
+  @highest is some(peak) and peak.altitude.v > altitude
+}
+
+// Looks ahead to the time `to`, in two half steps.
+fn Flight.state_at(self, segment: Segment, to: F64) -> State {
+  claim result.mass.v >= @rocket.dry_mass
+
+  middle = @time + (to - @time) / 2.0
+  halfway = @rocket.step(@drag_coefficient, @state, segment, @time, middle)
+  @rocket.step(@drag_coefficient, halfway, segment, middle, to)
+}
+
+// Compares two half steps with one whole one. Ending below the ground is an error too, so that
+// steps shorten to meet it.
+fn step_error(fine: State, coarse: State) -> F64 {
+  disagreement(fine.altitude, coarse.altitude)
+    + disagreement(fine.velocity, coarse.velocity)
+    + max(-fine.altitude.v, 0.0) / 100.0
+}
+
+fn disagreement(a: Tracked, b: Tracked) -> F64 {
+  (a.v - b.v).abs() / (1.0 + a.v.abs()) + (a.d[0] - b.d[0]).abs() / (1.0 + a.d[0].abs())
+}
+
+// Finds where the velocity falls to zero, given that it does so between now and `to`.
+fn Flight.peak_before(self, segment: Segment, to: F64) -> Apogee {
+  var rising = @time, falling = to
+  for _ in 0..40 {
+    middle = rising + (falling - rising) / 2.0
+    if @state_at(segment, middle).velocity.v > 0.0 { rising = middle } else { falling = middle }
+  }
+
+  // A change in drag that leaves the rocket with more velocity here delays the peak, by as long as
+  // it takes to lose that velocity. The altitude is level, so moving the peak doesn't change it.
+  top = @state_at(segment, rising)
+  acceleration = @rocket.rates(@drag_coefficient, top, segment.thrust_at(rising)).velocity.v
+  Apogee {
+    altitude: top.altitude,
+    time: Tracked { v: rising, d: [-top.velocity.d[0] / acceleration] },
+  }
+}
