@@ -69,3 +69,80 @@ test "a flight that can't be worked out is refused" {
   pairs = each([(0.5, 1e300), (1.0, 0.0)], [(0.5, 10.0), (1e9, 10.0)])
   expect fly(rocket_of(100.0, 25.0, 10.0, pairs), 0.75, spare: 5000) fails :intractable
 }
+
+// Any rocket from 20 g to 2 kg, on a motor with a spike and then an uneven burn.
+data Sample {
+  grams: Grams,
+  millimeters: Millimeters,
+  drag_percent: DragPercent,
+  burn: [Loading; 4],
+}
+
+type Grams = Int where 20 <= it <= 2000
+type Millimeters = Int where 10 <= it <= 150
+type DragPercent = Int where 10 <= it <= 150
+type Loading = Int where 0 <= it <= 20  // thrust, in multiples of the dry weight
+
+fn Sample.drag_coefficient(self) -> F64 { F64(@drag_percent) / 100.0 }
+
+fn Sample.propellant(self) -> F64 { F64(@grams) / 4.0 }
+
+// The points are a quarter of a second apart, and start at ignition.
+fn Sample.thrusts(self) -> List<F64> {
+  var loadings: List<F64> = [0.0, 15.0]
+  for loading in @burn { loadings.push(F64(loading)) }
+  loadings.map(loading => loading * F64(@grams) / 1000.0 * g)
+}
+
+fn Sample.rocket(self) -> Rocket {
+  var pairs = List<(F64, F64)>()
+  for index, thrust in @thrusts() { pairs.push((F64(index) / 4.0, thrust)) }
+  rocket_of(F64(@grams), F64(@millimeters), @propellant(), pairs)
+}
+
+// A plain model that shares no code with `fly`. It takes tiny Euler steps, and returns the highest
+// altitude and its time.
+fn Sample.plain_apogee(self) -> (F64, F64) {
+  (thrusts, dt) = (@thrusts(), 0.0001)
+  impulse = (thrusts.sum() - thrusts[5] / 2.0) / 4.0
+  area = pi * (F64(@millimeters) / 2000.0).powi(2)
+  var altitude = 0.0, velocity = 0.0, delivered = 0.0, best = (0.0, 0.0), tick = 0
+  while tick < 12_500 or velocity > 0.0 {
+    (index, share) = (tick / 2500, (F64(tick % 2500) + 0.5) / 2500.0)
+    thrust = if index < 5 {
+      thrusts[index] * (1.0 - share) + thrusts[index + 1] * share
+    } else {
+      0.0
+    }
+
+    mass = (F64(@grams) + @propellant() * (1.0 - delivered / impulse)) / 1000.0
+    density = 1.225 * (1.0 - 2.25577e-5 * altitude).pow(4.25588)
+    drag = 0.5 * density * velocity * velocity.abs() * @drag_coefficient() * area
+    velocity += ((thrust - drag) / mass - g) * dt
+    if altitude == 0.0 { velocity = max(velocity, 0.0) }
+    altitude += velocity * dt
+    delivered += thrust * dt
+    tick += 1
+    if altitude > best.0 { best = (altitude, F64(tick) * dt) }
+  }
+
+  best
+}
+
+test "matches a plain model" (sample: Sample) {
+  set_time_limit(120s)
+  apogee = fly(sample.rocket(), sample.drag_coefficient())
+  (altitude, time) = sample.plain_apogee()
+  expect apogee.altitude.v.is_near(altitude, altitude * 0.0005)
+  expect apogee.time.v.is_near(time, 0.001)
+}
+
+test "the sensitivities match what a small change in drag does" (sample: Sample) {
+  set_time_limit(120s)
+  (rocket, drag, nudge) = (sample.rocket(), sample.drag_coefficient(), 0.0001)
+  (below, apogee, above) = (fly(rocket, drag - nudge), fly(rocket, drag), fly(rocket, drag + nudge))
+  meters = (above.altitude.v - below.altitude.v) / (2.0 * nudge)
+  seconds = (above.time.v - below.time.v) / (2.0 * nudge)
+  expect apogee.altitude.d[0].is_near(meters, 0.01 + meters.abs() * 0.001)
+  expect apogee.time.d[0].is_near(seconds, 0.002 + seconds.abs() * 0.001)
+}
