@@ -95,7 +95,7 @@ pub fn choose(delays: Delays, coasts: Coasts, tolerance: Span) -> Advice {
 }
 
 // What each reason tells the flyer.
-spec fn is_true(reason: Reason, delays: Delays, coasts: Coasts, tolerance: Span) -> Bool {
+pub spec fn is_true(reason: Reason, delays: Delays, coasts: Coasts, tolerance: Span) -> Bool {
   (first, last) = (min(coasts.low_drag, coasts.high_drag), max(coasts.low_drag, coasts.high_drag))
   could_fit = first + tolerance >= 0 and last - first <= tolerance * 2
   match reason {

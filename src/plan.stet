@@ -1,0 +1,51 @@
+// Flies the rocket at both ends of its drag range, and chooses a delay for those two flights.
+import ./delay { Advice, Coasts, Delays, Seconds, Span, Time, fits }
+import ./flight { Apogee, FlightError, fly }
+import ./motion { Rocket }
+import ./thrust { NonNegative }
+
+pub data DragRange { low: NonNegative, high: NonNegative } where low <= high
+
+pub data Request { rocket: Rocket, drag: DragRange, delays: Delays, tolerance: Span }
+
+pub data Plan { low_drag: Apogee, high_drag: Apogee, coasts: Coasts, advice: Advice }
+
+pub fn make(request: Request) -> Plan {
+  // The coasts are those of the flights at the two ends of the range.
+  claim if succeeds {
+    identical(result.low_drag, fly(request.rocket, request.drag.low))
+      and identical(result.high_drag, fly(request.rocket, request.drag.high))
+      and result.coasts.low_drag == coast(request.rocket, result.low_drag)
+      and result.coasts.high_drag == coast(request.rocket, result.high_drag)
+  }
+
+  claim if succeeds and result.advice is :recommend(chosen) {
+    request.delays.has(chosen) and fits(chosen, result.coasts, request.tolerance)
+  }
+
+  claim if succeeds and result.advice is :none_fits(reason) {
+    delay.is_true(reason, request.delays, result.coasts, request.tolerance)
+      and request.delays.all(offered => not fits(offered, result.coasts, request.tolerance))
+  }
+
+  low_drag = fly(request.rocket, request.drag.low)
+  high_drag = fly(request.rocket, request.drag.high)
+  coasts = Coasts {
+    low_drag: coast(request.rocket, low_drag),
+    high_drag: coast(request.rocket, high_drag),
+  }
+
+  Plan {
+    low_drag,
+    high_drag,
+    coasts,
+    advice: delay.choose(request.delays, coasts, request.tolerance),
+  }
+}
+
+// Returns the time from burnout to apogee, to the nearest millisecond.
+fn coast(rocket: Rocket, apogee: Apogee) -> Time {
+  seconds = Seconds.from_float(apogee.time.v - rocket.curve.burnout(), :half_even)
+    else fail FlightError.intractable
+  Time.of(seconds) else fail FlightError.intractable
+}

@@ -1,0 +1,35 @@
+import ./helpers { curve_of }
+
+fn request_for(dry_mass: F64, pairs: [(F64, F64)]) -> Request {
+  Request {
+    rocket: Rocket { dry_mass, diameter: 25.0, propellant: 11.0, curve: curve_of(pairs) },
+    drag: DragRange { low: 0.6, high: 0.9 },
+    delays: [0, 1, 2, 3, 4, 5, 6, 7, 8],
+    tolerance: 1,
+  }
+}
+
+type Grams = Int where 20 <= it <= 200
+
+test "the charge fires near apogee for any drag in the range" (grams: Grams, share: u8) {
+  request = request_for(F64(grams), [(0.2, 14.0), (0.3, 4.5), (1.8, 4.5), (1.9, 0.0)])
+  :recommend(chosen) = make(request).advice else panic("these delays are close enough together")
+  apogee = fly(request.rocket, 0.6 + 0.3 * F64(share) / 255.0)
+  expect (1.9 + F64(chosen) - apogee.time.v).abs() <= 1.0005
+}
+
+test "a coast counts from burnout, and is rounded to the nearest millisecond" {
+  rocket = request_for(80.0, [(0.5, 10.0), (2.0, 0.0)]).rocket
+  (time, expected) = each((7.0004, Time(5)), (7.0006, Time(5.001)), (1.5, Time(-0.5)))
+  expect coast(rocket, Apogee { altitude: motion.Tracked(100.0), time: motion.Tracked(time) })
+    == expected
+}
+
+test "no delay is recommended for a rocket that's falling long before burnout" {
+  request = request_for(100.0, [(0.2, 14.0), (0.4, 0.2), (8.0, 0.2)])
+  expect make(request).advice == :none_fits(:apogee_during_burn)
+}
+
+test "a burn that outlasts any delay is refused" {
+  expect make(request_for(100.0, [(0.2, 14.0), (0.4, 0.0), (1e12, 1e-9)])) fails :intractable
+}
