@@ -1,0 +1,82 @@
+// Words a plan for the flyer.
+import unicode
+import ./delay { Reason, Seconds, Span, Time }
+import ./plan { Plan, Request }
+
+// Sensitivities are shown per 0.1 of drag coefficient, since a whole unit is more than most rockets
+// have.
+const drag_step = 0.1
+
+pub fn write(request: Request, plan: Plan) -> Text {
+  curve = request.rocket.curve
+  motor = "The motor gives {curve.impulse.to_fixed(2)} Ns, and burns out at {curve.burnout().to_fixed(3)} s."
+  "{motor}\n\n{comparison(request, plan)}\n{verdict(request, plan)}"
+}
+
+// A table with a column for each end of the drag range.
+fn comparison(request: Request, plan: Plan) -> Text {
+  apogees = [plan.low_drag, plan.high_drag]
+  coasts = [plan.coasts.low_drag, plan.coasts.high_drag]
+  per_step = "  per +{drag_step} of drag"
+  var rows: List<List<Text>> = [
+    row("Drag coefficient", [request.drag.low, request.drag.high].map(drag => "{drag}")),
+    row("Apogee", apogees.map(top => "{top.altitude.v.to_fixed(1)} m")),
+    row(per_step, apogees.map(top => "{(top.altitude.d[0] * drag_step).to_fixed(1)} m")),
+    row("Time to apogee", apogees.map(top => "{top.time.v.to_fixed(3)} s")),
+    row(per_step, apogees.map(top => "{(top.time.d[0] * drag_step).to_fixed(3)} s")),
+    row("Ideal delay", coasts.map(coast => "{coast} s")),
+    [],
+  ]
+
+  var delays = request.delays.sorted()
+  delays.dedup()
+  for offered in delays {
+    var cells = coasts.map(coast => timing(offered, coast))
+    if plan.coasts.miss(offered) <= request.tolerance { cells.push("fits") }
+    rows.push(row("{seconds(offered)} delay", cells))
+  }
+
+  unicode.format_table(rows, [:left, :right, :right])
+}
+
+fn row(label: Text, cells: List<Text>) -> List<Text> { [label] + cells }
+
+fn timing(offered: Span, coast: Time) -> Text {
+  if offered < coast {
+    "{coast - offered} s early"
+  } else if offered > coast {
+    "{offered - coast} s late"
+  } else {
+    "at apogee"
+  }
+}
+
+fn verdict(request: Request, plan: Plan) -> Text {
+  tolerance = seconds(request.tolerance)
+  match plan.advice {
+    :recommend(chosen) => {
+      miss = seconds(plan.coasts.miss(chosen))
+      "Use the {seconds(chosen)} delay. It fires within {miss} of apogee, and the tolerance is {tolerance}.\n"
+    }
+    :none_fits(reason) => {
+      miss = seconds(plan.coasts.miss(plan.coasts.closest(request.delays)))
+      "No delay fires within {tolerance} of apogee at both ends of the drag range. The best misses by {miss}.\n"
+        + "{explanation(reason, request, plan)}\n"
+    }
+  }
+}
+
+fn explanation(reason: Reason, request: Request, plan: Plan) -> Text {
+  (low_drag, high_drag) = (plan.coasts.low_drag, plan.coasts.high_drag)
+  window = plan.coasts.window(request.tolerance)
+  needed = "It takes one from {seconds(window.shortest)} to {seconds(window.longest)}."
+  match reason {
+    :apogee_during_burn => "Apogee can come {seconds(-min(low_drag, high_drag))} before burnout, so even a delay of 0 s is too late."
+    :drag_range_too_wide => "The drag range is too wide: it moves apogee by {seconds((low_drag - high_drag).abs())}, more than twice the tolerance."
+    :all_too_short => "Every delay is too short. {needed}"
+    :all_too_long => "Every delay is too long. {needed}"
+    :window_between_delays => "Some delays are too short, and the rest are too long. {needed}"
+  }
+}
+
+fn seconds(time: Seconds) -> Text { "{time.text().without_trailing_zeros()} s" }

@@ -1,0 +1,63 @@
+import ./delay { Coasts, Delays }
+import ./flight { Apogee }
+import ./helpers { curve_of }
+import ./motion { Rocket, Tracked }
+
+// Reports on two made-up flights whose motor burns out at 2 s.
+fn report_on(delays: Delays, coasts: Coasts, tolerance: Span = 1) -> Text {
+  curve = curve_of([(0.5, 10.0), (2.0, 0.0)])
+  rocket = Rocket { dry_mass: 80.0, diameter: 25.0, propellant: 11.0, curve }
+  write(
+    Request { rocket, drag: plan.DragRange { low: 0.6, high: 0.9 }, delays, tolerance },
+    Plan {
+      low_drag: Apogee {
+        altitude: Tracked { v: 250.0, d: [-150.0] },
+        time: Tracked { v: 2.0 + F64(coasts.low_drag), d: [-3.0] },
+      },
+      high_drag: Apogee {
+        altitude: Tracked { v: 210.0, d: [-110.0] },
+        time: Tracked { v: 2.0 + F64(coasts.high_drag), d: [-2.0] },
+      },
+      coasts,
+      advice: delay.choose(delays, coasts, tolerance),
+    },
+  )
+}
+
+const usual = Coasts { low_drag: 5.4, high_drag: 4.6 }
+
+test "a report lists each delay once, in order, and recommends one" {
+  expect report_on([10, 5, 3, 5.4, 5], usual) == """
+    The motor gives 10.00 Ns, and burns out at 2.000 s.
+
+    Drag coefficient              0.6            0.9
+    Apogee                    250.0 m        210.0 m
+      per +0.1 of drag        -15.0 m        -11.0 m
+    Time to apogee            7.400 s        6.600 s
+      per +0.1 of drag       -0.300 s       -0.200 s
+    Ideal delay               5.400 s        4.600 s
+
+    3 s delay           2.400 s early  1.600 s early
+    5 s delay           0.400 s early   0.400 s late  fits
+    5.4 s delay             at apogee   0.800 s late  fits
+    10 s delay           4.600 s late   5.400 s late
+
+    Use the 5 s delay. It fires within 0.4 s of apogee, and the tolerance is 1 s.
+
+    """
+}
+
+test "each reason for having no delay is explained" {
+  expect report_on([2, 3], usual).lines().last_items(2) == [
+    "No delay fires within 1 s of apogee at both ends of the drag range. The best misses by 2.4 s.",
+    "Every delay is too short. It takes one from 4.4 s to 5.6 s.",
+  ]
+  expect report_on([7], usual).lines().last()
+    == "Every delay is too long. It takes one from 4.4 s to 5.6 s."
+  expect report_on([3, 7], usual).lines().last()
+    == "Some delays are too short, and the rest are too long. It takes one from 4.4 s to 5.6 s."
+  expect report_on([5], usual, 0.3).lines().last()
+    == "The drag range is too wide: it moves apogee by 0.8 s, more than twice the tolerance."
+  expect report_on([0], Coasts { low_drag: -0.9, high_drag: -1.2 }).lines().last()
+    == "Apogee can come 1.2 s before burnout, so even a delay of 0 s is too late."
+}
