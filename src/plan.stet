@@ -1,4 +1,5 @@
 // Flies the rocket at both ends of its drag range, and chooses a delay for those two flights.
+import ./air { gravity }
 import ./delay { Advice, Coasts, Delays, Seconds, Span, Time, fits }
 import ./flight { Apogee, FlightError, fly }
 import ./motion { Rocket }
@@ -41,6 +42,15 @@ pub fn make(request: Request) -> Plan {
     coasts,
     advice: delay.choose(request.delays, coasts, request.tolerance),
   }
+}
+
+// A low flight can be over within the tolerance. This ignores drag, which only slows the fall, so
+// it errs toward a warning.
+pub fn Plan.may_land_before(self, chosen: Span) -> Bool {
+  [(@low_drag, @coasts.low_drag), (@high_drag, @coasts.high_drag)].any(((apogee, ideal)) => {
+    falling = F64(chosen - ideal)
+    falling > 0.0 and gravity * falling * falling / 2.0 >= apogee.altitude.v
+  })
 }
 
 // Returns the time from burnout to apogee, to the nearest millisecond.

@@ -7,6 +7,9 @@ import ./plan { Plan, Request }
 // have.
 const drag_step = 0.1
 
+const low_flight_warning =
+  "Warning: the flight is so low that the rocket may hit the ground before the charge fires.\n"
+
 pub fn write(request: Request, plan: Plan) -> Text {
   curve = request.rocket.curve
   motor = "The motor gives {curve.impulse.to_fixed(2)} Ns, and burns out at {curve.burnout().to_fixed(3)} s."
@@ -56,7 +59,8 @@ fn verdict(request: Request, plan: Plan) -> Text {
   match plan.advice {
     :recommend(chosen) => {
       miss = seconds(plan.coasts.miss(chosen))
-      "Use the {seconds(chosen)} delay. It fires within {miss} of apogee, and the tolerance is {tolerance}.\n"
+      warning = if plan.may_land_before(chosen) { low_flight_warning } else { "" }
+      "Use the {seconds(chosen)} delay. It fires within {miss} of apogee, and the tolerance is {tolerance}.\n{warning}"
     }
     :none_fits(reason) => {
       miss = seconds(plan.coasts.miss(plan.coasts.closest(request.delays)))

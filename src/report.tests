@@ -61,3 +61,10 @@ test "each reason for having no delay is explained" {
   expect report_on([0], Coasts { low_drag: -0.9, high_drag: -1.2 }).lines().last()
     == "Apogee can come 1.2 s before burnout, so even a delay of 0 s is too late."
 }
+
+test "a delay that may fire after the rocket has landed comes with a warning" {
+  // A fall from 210 m takes at least 6.544 s.
+  expect report_on([11.145], usual, 7).ends_with(low_flight_warning)
+  expect not report_on([11.144], usual, 7).contains("Warning")
+  expect not report_on([0], Coasts { low_drag: 9, high_drag: 8 }, 9).contains("Warning")
+}
