@@ -1,6 +1,7 @@
 // Words a plan for the flyer.
 import unicode
 import ./delay { Reason, Seconds, Span, Time }
+import ./motion { Tracked }
 import ./plan { Plan, Request }
 
 // Sensitivities are shown per 0.1 of drag coefficient, since a whole unit is more than most rockets
@@ -24,9 +25,9 @@ fn comparison(request: Request, plan: Plan) -> Text {
   var rows: List<List<Text>> = [
     row("Drag coefficient", [request.drag.low, request.drag.high].map(drag => "{drag}")),
     row("Apogee", apogees.map(top => "{top.altitude.v.to_fixed(1)} m")),
-    row(per_step, apogees.map(top => "{(top.altitude.d[0] * drag_step).to_fixed(1)} m")),
+    row(per_step, apogees.map(top => "{change(top.altitude, 1)} m")),
     row("Time to apogee", apogees.map(top => "{top.time.v.to_fixed(3)} s")),
-    row(per_step, apogees.map(top => "{(top.time.d[0] * drag_step).to_fixed(3)} s")),
+    row(per_step, apogees.map(top => "{change(top.time, 3)} s")),
     row("Ideal delay", coasts.map(coast => "{coast} s")),
     [],
   ]
@@ -43,6 +44,13 @@ fn comparison(request: Request, plan: Plan) -> Text {
 }
 
 fn row(label: Text, cells: List<Text>) -> List<Text> { [label] + cells }
+
+// Returns what `drag_step` does to a number, with a sign unless it rounds to nothing.
+fn change(number: Tracked, places: Int) -> Text {
+  amount = (number.d[0] * drag_step).round_to(places)
+  sign = if amount < 0.0 { "-" } else if amount > 0.0 { "+" } else { "" }
+  "{sign}{amount.abs().to_fixed(places)}"
+}
 
 fn timing(offered: Span, coast: Time) -> Text {
   if offered < coast {

@@ -68,3 +68,8 @@ test "a delay that may fire after the rocket has landed comes with a warning" {
   expect not report_on([11.144], usual, 7).contains("Warning")
   expect not report_on([0], Coasts { low_drag: 9, high_drag: 8 }, 9).contains("Warning")
 }
+
+test "a sensitivity has a sign unless it rounds to nothing" {
+  changes = [-12.0, -0.2, 0.0, 3.0].map(slope => change(Tracked { v: 1.0, d: [slope] }, 1))
+  expect changes == ["-1.2", "0.0", "0.0", "+0.3"]
+}
