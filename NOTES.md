@@ -5,6 +5,8 @@
   either side of apogee, and it's 1 s if they don't.
 - **Does the dry mass include the motor's casing?** Here it does: it's all that's left at burnout.
 - **Where is the launch site?** The spec has no input for it, so it's at sea level on a standard day.
+- **Should a delay qualify if the rocket may have landed by then?** A very low flight can be over
+  within the tolerance. The spec only asks about the tolerance, so it's recommended, with a warning.
 
 ## Rules that must always hold
 1. The delay that I'm told to use is one of those that I supplied.
@@ -15,3 +17,18 @@
 6. Thrust between two points of my curve is never above the larger of them, and never negative.
 7. The apogee, its time and their sensitivities are those of the flight that I described. If that
    flight can't be worked out, I'm told so, and I'm not given a guess.
+
+## Other rules
+- If two delays miss by the same amount, the shorter is recommended. A miss that equals the tolerance
+  qualifies.
+- Delays and the tolerance have at most three decimals, and are from 0 to a billion seconds.
+- A curve's times have to increase, and it needs some thrust. Thrust rises from zero at ignition
+  unless there's a point at time 0, and stops at the last point.
+- Burnout is when thrust ends for good, so zeros at the end of a curve don't put it off.
+- The pad holds the rocket until thrust exceeds its weight. If that never happens, there's no report,
+  and the exit code is 1.
+- Apogee is the highest point of the whole flight, even if it comes before burnout.
+- A rocket that sinks back without having climbed above 1 m can lift off again. From any higher, it
+  has crashed, and later thrust doesn't lift it.
+- A flight is refused with exit code 2 if its numbers overflow, or if it needs over two million steps
+  more than its curve has segments. That's about five hours of ordinary flight.
