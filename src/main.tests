@@ -38,6 +38,15 @@ test "recommends a delay" with scenarios {
   })
 }
 
+test "a delay with decimals is recommended as it was supplied" with scenarios {
+  with_tool(() => {
+    result = run_command("c6.eng {usual} --delays 3.25,5.4,7.125 --tolerance 0.35")
+    expect result.exit_code == 0
+    expect result.stdout.lines().last()
+      == "Use the 5.4 s delay. It fires within 0.317 s of apogee, and the tolerance is 0.35 s."
+  })
+}
+
 test "exits with 1 if there's no delay to recommend" with scenarios {
   with_tool(() => {
     tight = run_command("c6.eng {usual} --tolerance 0.5")

@@ -12,6 +12,8 @@ const low_flight_warning =
   "Warning: the flight is so low that the rocket may hit the ground before the charge fires.\n"
 
 pub fn write(request: Request, plan: Plan) -> Text {
+  claim result.ends_with("\n{verdict(request, plan)}")
+
   curve = request.rocket.curve
   motor = "The motor gives {curve.impulse.to_fixed(2)} Ns, and burns out at {curve.burnout().to_fixed(3)} s."
   "{motor}\n\n{comparison(request, plan)}\n{verdict(request, plan)}"
@@ -63,6 +65,11 @@ fn timing(offered: Span, coast: Time) -> Text {
 }
 
 fn verdict(request: Request, plan: Plan) -> Text {
+  claim match plan.advice {
+    :recommend(chosen) => result.starts_with("Use the {digits(chosen)} s delay.")
+    :none_fits(_) => result.starts_with("No delay fires within {digits(request.tolerance)} s")
+  }
+
   tolerance = seconds(request.tolerance)
   match plan.advice {
     :recommend(chosen) => {
@@ -91,4 +98,11 @@ fn explanation(reason: Reason, request: Request, plan: Plan) -> Text {
   }
 }
 
-fn seconds(time: Seconds) -> Text { "{time.text().without_trailing_zeros()} s" }
+fn seconds(time: Seconds) -> Text { "{digits(time)} s" }
+
+fn digits(time: Seconds) -> Text {
+  // Nothing is rounded. All that's left out of the three decimals is zeros at their end.
+  claim any zeros in ["", "0", "00", ".000"] { result + zeros == time.text() }
+
+  time.text().without_trailing_zeros()
+}

@@ -73,3 +73,17 @@ test "a sensitivity has a sign unless it rounds to nothing" {
   changes = [-12.0, -0.2, 0.0, 3.0].map(slope => change(Tracked { v: 1.0, d: [slope] }, 1))
   expect changes == ["-1.2", "0.0", "0.0", "+0.3"]
 }
+
+test "the verdict names the chosen delay to the millisecond" {
+  (offered, written) = each(
+    (Span(5.4), "5.4"),
+    (Span(5.05), "5.05"),
+    (Span(4.999), "4.999"),
+    (Span(0.001), "0.001"),
+    (Span(0), "0"),
+    (Span(100), "100"),
+    (Span(999_999_999.999), "999999999.999"),
+  )
+  expect report_on([offered], Coasts { low_drag: offered, high_drag: offered }, 0).lines().last()
+    == "Use the {written} s delay. It fires within 0 s of apogee, and the tolerance is 0 s."
+}
