@@ -1,6 +1,6 @@
 // Words a plan for the flyer.
 import unicode
-import ./delay { Reason, Seconds, Span, Time }
+import ./delay { Coasts, Delays, Reason, Seconds, Span, Time, fits }
 import ./motion { Tracked }
 import ./plan { Plan, Request }
 
@@ -34,15 +34,33 @@ fn comparison(request: Request, plan: Plan) -> Text {
     [],
   ]
 
-  var delays = request.delays.sorted()
-  delays.dedup()
-  for offered in delays {
-    var cells = coasts.map(coast => timing(offered, coast))
-    if plan.coasts.miss(offered) <= request.tolerance { cells.push("fits") }
-    rows.push(row("{seconds(offered)} delay", cells))
+  rows.append(delay_rows(request.delays, plan.coasts, request.tolerance))
+  unicode.format_table(rows, [:left, :right, :right])
+}
+
+// Lists each delay once, from the shortest to the longest.
+fn delay_rows(delays: Delays, coasts: Coasts, tolerance: Span) -> List<List<Text>> {
+  claim every offered in delays { result.has(delay_row(offered, coasts, tolerance)) }
+
+  // The harm to avoid: a table that disagrees with the verdict.
+  claim match delay.choose(delays, coasts, tolerance) {
+    :recommend(chosen) =>
+      result.any(cells => cells.first() == "{digits(chosen)} s delay" and cells.has("fits"))
+    :none_fits(_) => result.all(cells => not cells.has("fits"))
   }
 
-  unicode.format_table(rows, [:left, :right, :right])
+  var distinct = delays.sorted()
+  distinct.dedup()
+  distinct.map(offered => delay_row(offered, coasts, tolerance))
+}
+
+fn delay_row(offered: Span, coasts: Coasts, tolerance: Span) -> List<Text> {
+  claim result.first() == "{digits(offered)} s delay"
+  claim result.has("fits") == fits(offered, coasts, tolerance)
+
+  var cells: List<Text> = [timing(offered, coasts.low_drag), timing(offered, coasts.high_drag)]
+  if coasts.miss(offered) <= tolerance { cells.push("fits") }
+  row("{seconds(offered)} delay", cells)
 }
 
 fn row(label: Text, cells: List<Text>) -> List<Text> { [label] + cells }

@@ -1,4 +1,3 @@
-import ./delay { Coasts, Delays }
 import ./flight { Apogee }
 import ./helpers { curve_of }
 import ./motion { Rocket, Tracked }
@@ -86,4 +85,15 @@ test "the verdict names the chosen delay to the millisecond" {
   )
   expect report_on([offered], Coasts { low_drag: offered, high_drag: offered }, 0).lines().last()
     == "Use the {written} s delay. It fires within 0 s of apogee, and the tolerance is 0 s."
+}
+
+test "a delay on the edge of the tolerance is marked and recommended, and the next isn't marked" {
+  expect report_on([4.399, 4.4, 5.6, 5.601], usual).lines().last_items(6) == [
+    "4.399 s delay       1.001 s early  0.201 s early",
+    "4.4 s delay         1.000 s early  0.200 s early  fits",
+    "5.6 s delay          0.200 s late   1.000 s late  fits",
+    "5.601 s delay        0.201 s late   1.001 s late",
+    "",
+    "Use the 4.4 s delay. It fires within 1 s of apogee, and the tolerance is 1 s.",
+  ]
 }
