@@ -47,10 +47,19 @@ pub fn make(request: Request) -> Plan {
 // A low flight can be over within the tolerance. This ignores drag, which only slows the fall, so
 // it errs toward a warning.
 pub fn Plan.may_land_before(self, chosen: Span) -> Bool {
+  claim result
+    == (falls_in(@low_drag.altitude.v, F64(chosen - @coasts.low_drag))
+      or falls_in(@high_drag.altitude.v, F64(chosen - @coasts.high_drag)))
+
   [(@low_drag, @coasts.low_drag), (@high_drag, @coasts.high_drag)].any(((apogee, ideal)) => {
     falling = F64(chosen - ideal)
     falling > 0.0 and gravity * falling * falling / 2.0 >= apogee.altitude.v
   })
+}
+
+// Whether something that's dropped from this height in a vacuum is down by this time.
+pub spec fn falls_in(meters: F64, seconds: F64) -> Bool {
+  seconds > 0.0 and gravity * seconds * seconds / 2.0 >= meters
 }
 
 // Returns the time from burnout to apogee, to the nearest millisecond.

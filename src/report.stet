@@ -88,6 +88,10 @@ fn verdict(request: Request, plan: Plan) -> Text {
     :none_fits(_) => result.starts_with("No delay fires within {digits(request.tolerance)} s")
   }
 
+  claim if plan.advice is :recommend(chosen) {
+    result.ends_with(low_flight_warning) == plan.may_land_before(chosen)
+  }
+
   tolerance = seconds(request.tolerance)
   match plan.advice {
     :recommend(chosen) => {

@@ -68,6 +68,13 @@ test "a delay that may fire after the rocket has landed comes with a warning" {
   expect not report_on([0], Coasts { low_drag: 9, high_drag: 8 }, 9).contains("Warning")
 }
 
+test "the warning also comes if only the low-drag flight may have landed" {
+  // A fall from 250 m takes at least 7.140 s. A motor with several pulses can peak in this order.
+  coasts = Coasts { low_drag: 4, high_drag: 6 }
+  expect report_on([11.141], coasts, 8).ends_with(low_flight_warning)
+  expect not report_on([11.14], coasts, 8).contains("Warning")
+}
+
 test "a sensitivity has a sign unless it rounds to nothing" {
   changes = [-12.0, -0.2, 0.0, 3.0].map(slope => change(Tracked { v: 1.0, d: [slope] }, 1))
   expect changes == ["-1.2", "0.0", "0.0", "+0.3"]
