@@ -104,3 +104,121 @@ test "a delay on the edge of the tolerance is marked and recommended, and the ne
     "Use the 4.4 s delay. It fires within 1 s of apogee, and the tolerance is 1 s.",
   ]
 }
+
+// Times are small multiples of one unit, so that ties and misses that equal the tolerance are
+// common.
+data Sample {
+  unit: Unit,
+  delays: Multiples,
+  low_drag: Signed,
+  high_drag: Signed,
+  tolerance: Multiple,
+}
+
+table Unit | ms: Int {
+  tiny     | 1
+  small    | 50
+  odd      | 333
+  large    | 1250
+}
+
+type Multiple = Int where 0 <= it <= 12
+type Multiples = List<Multiple> where 1 <= it.size <= 5
+type Signed = Int where -4 <= it <= 12
+
+fn padded(ms: Int) -> Text { "{(F64(ms) / 1000.0).to_fixed(3)} s" }
+
+fn short(ms: Int) -> Text { "{F64(ms) / 1000.0} s" }
+
+fn plain_timing(late_by: Int) -> Text {
+  if late_by == 0 { return "at apogee" }
+  padded(late_by.abs()) + if late_by > 0 { " late" } else { " early" }
+}
+
+// A plain model of the report from "Ideal delay" on, with single spaces between words. It works in
+// whole milliseconds, and shares no code with the report or the choice.
+fn plain_ending(delays: [Int], low: Int, high: Int, tolerance: Int) -> List<Text> {
+  var lines: List<Text> = ["Ideal delay {padded(low)} {padded(high)}", ""]
+  var best = 0, least_miss = Int.max_value()
+  for offered in Set.of(delays).keys().sorted() {
+    miss = max((offered - low).abs(), (offered - high).abs())
+    mark = if miss <= tolerance { " fits" } else { "" }
+    lines.push(
+      "{short(offered)} delay {plain_timing(offered - low)} {plain_timing(offered - high)}{mark}"
+    )
+    if miss < least_miss {
+      best = offered
+      least_miss = miss
+    }
+  }
+
+  lines.push("")
+  if least_miss > tolerance {
+    return lines + [
+      "No delay fires within {short(tolerance)} of apogee at both ends of the drag range. The best misses by {short(least_miss)}.",
+      plain_reason(delays, min(low, high), max(low, high), tolerance),
+    ]
+  }
+
+  lines.push(
+    "Use the {short(best)} delay. It fires within {short(least_miss)} of apogee, and the tolerance is {short(tolerance)}."
+  )
+
+  // Falls from 250 m and 210 m take just over 7.140 s and 6.544 s.
+  if best - low > 7140 or best - high > 6544 {
+    lines.push(
+      "Warning: the flight is so low that the rocket may hit the ground before the charge fires."
+    )
+  }
+
+  lines
+}
+
+fn plain_reason(delays: [Int], first: Int, last: Int, tolerance: Int) -> Text {
+  (shortest, longest) = (max(last - tolerance, 0), first + tolerance)
+  needed = "It takes one from {short(shortest)} to {short(longest)}."
+  if longest < 0 {
+    "Apogee can come {short(-first)} before burnout, so even a delay of 0 s is too late."
+  } else if last - first > 2 * tolerance {
+    "The drag range is too wide: it moves apogee by {short(last - first)}, more than twice the tolerance."
+  } else if not delays.any(offered => offered > longest) {
+    "Every delay is too short. {needed}"
+  } else if not delays.any(offered => offered < shortest) {
+    "Every delay is too long. {needed}"
+  } else {
+    "Some delays are too short, and the rest are too long. {needed}"
+  }
+}
+
+fn expect_plain_ending(delays: [Int], low: Int, high: Int, tolerance: Int) {
+  lines = report_on(
+    delays.map(ms => Span(Seconds.units(ms))),
+    Coasts { low_drag: Seconds.units(low), high_drag: Seconds.units(high) },
+    Seconds.units(tolerance),
+  )
+    .lines()
+    .map(line => line.words().list().join(" "))
+  expect lines[7..] == plain_ending(delays, low, high, tolerance)
+}
+
+test "the delays and the verdict match a plain model" (sample: Sample) {
+  ms = sample.unit.ms
+  expect_plain_ending(
+    sample.delays.map(n => n * ms),
+    sample.low_drag * ms,
+    sample.high_drag * ms,
+    sample.tolerance * ms,
+  )
+}
+
+test "every small case matches the plain model" {
+  for low in -2..=4 {
+    for high in -2..=4 {
+      for tolerance in 0..=2 {
+        for delays in [[0, 0], [1, 0], [1, 3], [5, 0], [4, 2], [6, 5]] {
+          expect_plain_ending(delays.map(n => n * 1005), low * 1005, high * 1005, tolerance * 1005)
+        }
+      }
+    }
+  }
+}
