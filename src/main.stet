@@ -38,6 +38,11 @@ DelayList is Shown, FromText {
   fn text(self) -> Text { @delays.map(each => each.text()).join(",") }
 
   fn read(text: Str) -> DelayList? {
+    claim if result is some(list) {
+      list.delays.map(each => some(Seconds(each)))
+        == text.split(',').list().map(word => Seconds.read(word.trim()))
+    }
+
     var delays = List<Span>()
     for word in text.split(',') { delays.push(try Span.of(try Seconds.read(word.trim()))) }
     DelayList { delays: try Delays.of(delays) }
@@ -54,6 +59,15 @@ table Outcome | exit_code: u8 {
 type Failure { outcome: Outcome, message: Text }
 
 fn read_request(options: Options) -> Request {
+  claim if succeeds {
+    result.rocket.dry_mass == options.dry_mass
+      and result.rocket.diameter == options.diameter
+      and result.rocket.propellant == options.propellant
+      and (result.drag.low, result.drag.high) == options.drag
+      and result.delays == options.delays.delays
+      and result.tolerance == options.tolerance
+  }
+
   contents = io.reader(options.curve.path()).read_all() catch e {
     fail Failure { outcome: :bad_input, message: "{e}" }
   }
@@ -76,6 +90,27 @@ fn read_request(options: Options) -> Request {
 }
 
 fn run(options: Options) -> Outcome {
+  // All that's printed is the report on the plan for these options, and the outcome agrees with it.
+  claim if succeeds {
+    any read_request(given) returned request {
+      identical(given, options)
+        and plan.make(request) returns planned
+        and io.printed() == report.write(request, planned).bytes
+        and result
+          == if planned.advice is :recommend(_) { Outcome.recommended } else { Outcome.no_delay }
+    }
+  }
+
+  // The harm to avoid: being told to use a delay that wasn't supplied, or that doesn't fit.
+  claim if succeeds and result == :recommended {
+    io.printed() is some(output) and any plan.make(_) returned planned {
+      any offered in options.delays.delays {
+        output.contains("\nUse the {report.digits(offered)} s delay.".bytes)
+          and delay.fits(offered, planned.coasts, options.tolerance)
+      }
+    }
+  }
+
   request = read_request(options)
   planned = plan.make(request) catch e {
     outcome: Outcome = match e {

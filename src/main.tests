@@ -47,6 +47,22 @@ test "a delay with decimals is recommended as it was supplied" with scenarios {
   })
 }
 
+test "the ends of each option's range are accepted" with scenarios {
+  with_tool(() => {
+    result = run_command("c6.eng {usual} --drag 0 0 --delays 1000000000,0 --tolerance 1000000000")
+    expect result.exit_code == 0 and result.stdout.contains("\nUse the 0 s delay.")
+
+    exact = run_command("c6.eng {usual} --drag 0.7 0.7 --delays 5.716,5.717 --tolerance 0")
+    expect exact.exit_code == 0 and exact.stdout.contains("\nUse the 5.717 s delay.")
+  })
+}
+
+test "a list of delays is read back, with or without spaces" (delays: Delays) {
+  list = DelayList { delays }
+  expect DelayList.read(list.text()) == list
+  expect DelayList.read(list.text().replace(",", " , ")) == list
+}
+
 test "exits with 1 if there's no delay to recommend" with scenarios {
   with_tool(() => {
     tight = run_command("c6.eng {usual} --tolerance 0.5")
@@ -63,16 +79,19 @@ test "exits with 1 if there's no delay to recommend" with scenarios {
 const bad_delays =
   "--delays has to be a list of seconds such as 3,5,7.5, with at most three decimals"
 
-table Mistake        | options: Str       | message: Str {
-  no_mass            | "--dry-mass 0"     | "--dry-mass: has to be above 0"
-  no_width           | "--diameter -25"   | "--diameter: has to be above 0"
-  not_a_number       | "--propellant nan" | "--propellant has to be a number, such as 0.5 or 1e-8"
-  negative_drag      | "--drag -1 1"      | "--drag: can't be negative"
-  reversed_drag      | "--drag 0.9 0.7"   | "--drag takes the lower coefficient first"
-  missing_delay      | "--delays 3,,7"    | bad_delays
-  no_delays          | "--delays="        | bad_delays
-  negative_delay     | "--delays 3,-5"    | bad_delays
-  negative_tolerance | "--tolerance -1"   | "--tolerance must be 0 to 1000000000"
+table Mistake           | options: Str              | message: Str {
+  no_mass               | "--dry-mass 0"            | "--dry-mass: has to be above 0"
+  no_width              | "--diameter -25"          | "--diameter: has to be above 0"
+  not_a_number          | "--propellant nan"        | "--propellant has to be a number, such as 0.5 or 1e-8"
+  negative_drag         | "--drag -1 1"             | "--drag: can't be negative"
+  reversed_drag         | "--drag 0.9 0.7"          | "--drag takes the lower coefficient first"
+  missing_delay         | "--delays 3,,7"           | bad_delays
+  no_delays             | "--delays="               | bad_delays
+  negative_delay        | "--delays 3,-5"           | bad_delays
+  too_precise_delay     | "--delays 5.0004"         | bad_delays
+  too_long_delay        | "--delays 1000000000.001" | bad_delays
+  too_precise_tolerance | "--tolerance 0.7165"      | "--tolerance has to be a number with at most 3 decimal places"
+  negative_tolerance    | "--tolerance -1"          | "--tolerance must be 0 to 1000000000"
 }
 
 test "a wrong option is named" with scenarios {

@@ -20,6 +20,14 @@ pub fn make(request: Request) -> Plan {
       and result.coasts.high_drag == coast(request.rocket, result.high_drag)
   }
 
+  // Nothing is refused but a flight that can't be worked out.
+  claim if fly(request.rocket, request.drag.low) returns low
+      and fly(request.rocket, request.drag.high) returns high
+      and coast(request.rocket, low) returns _
+      and coast(request.rocket, high) returns _ {
+    succeeds
+  }
+
   claim if succeeds and result.advice is :recommend(chosen) {
     request.delays.has(chosen) and fits(chosen, result.coasts, request.tolerance)
   }

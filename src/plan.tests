@@ -25,11 +25,18 @@ test "a coast counts from burnout, and is rounded to the nearest millisecond" {
     == expected
 }
 
+test "a coast is never over half a millisecond from the flight's own" (microseconds: u32) {
+  (rocket, time) = (request_for(80.0, [(0.5, 10.0), (2.0, 0.0)]).rocket, F64(microseconds) / 1e6)
+  rounded = coast(rocket, Apogee { altitude: motion.Tracked(100.0), time: motion.Tracked(time) })
+  expect F64(rounded).is_near(time - 2.0, 0.000_500_001)
+}
+
 test "no delay is recommended for a rocket that's falling long before burnout" {
   request = request_for(100.0, [(0.2, 14.0), (0.4, 0.2), (8.0, 0.2)])
   expect make(request).advice == :none_fits(:apogee_during_burn)
 }
 
 test "a burn that outlasts any delay is refused" {
-  expect make(request_for(100.0, [(0.2, 14.0), (0.4, 0.0), (1e12, 1e-9)])) fails :intractable
+  burnout = each(1e12, 1e300)
+  expect make(request_for(100.0, [(0.2, 14.0), (0.4, 0.0), (burnout, 1e-9)])) fails :intractable
 }

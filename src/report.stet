@@ -13,10 +13,29 @@ const low_flight_warning =
 
 pub fn write(request: Request, plan: Plan) -> Text {
   claim result.ends_with("\n{verdict(request, plan)}")
+  claim if plan.advice is :recommend(chosen) {
+    result.contains("\nUse the {digits(chosen)} s delay.")
+  } by {
+    if plan.advice is :recommend(chosen) {
+      contains_start_of_ending(
+        result.bytes,
+        "\n{verdict(request, plan)}".bytes,
+        "\nUse the {digits(chosen)} s delay.".bytes,
+      )
+    }
+  }
 
   curve = request.rocket.curve
   motor = "The motor gives {curve.impulse.to_fixed(2)} Ns, and burns out at {curve.burnout().to_fixed(3)} s."
   "{motor}\n\n{comparison(request, plan)}\n{verdict(request, plan)}"
+}
+
+proof fn contains_start_of_ending(text: [u8], ending: [u8], start: [u8]) {
+  require text.ends_with(ending), ending.starts_with(start)
+
+  claim text.contains(start)
+
+  prove appears_at(text, start, text.size - ending.size)
 }
 
 // A table with a column for each end of the drag range.
@@ -122,7 +141,7 @@ fn explanation(reason: Reason, request: Request, plan: Plan) -> Text {
 
 fn seconds(time: Seconds) -> Text { "{digits(time)} s" }
 
-fn digits(time: Seconds) -> Text {
+pub fn digits(time: Seconds) -> Text {
   // Nothing is rounded. All that's left out of the three decimals is zeros at their end.
   claim any zeros in ["", "0", "00", ".000"] { result + zeros == time.text() }
 
