@@ -1,6 +1,6 @@
 // The International Standard Atmosphere's two lowest layers. The upper one really ends at 20 km,
 // and is continued from there.
-import extra/dual { Elementary }
+import extra/dual { Dual, Elementary }
 
 pub const gravity = 9.80665  // m/s²
 
@@ -34,4 +34,13 @@ test "matches the published table" {
     (20_000.0, 0.0880),
   )
   expect density(altitude).is_near(published, 0.0001)
+}
+
+// The sensitivities depend on this slope, in both layers.
+test "a dual altitude gives the density's slope" (meters: u16) {
+  altitude = F64(meters) + each(0.5, 11_000.5)
+  slope = (density(altitude + 0.25) - density(altitude - 0.25)) / 0.5
+  [tracked] = Dual.variables([altitude])
+  expect density(tracked).v.is_near(density(altitude), 1e-12)
+  expect density(tracked).d[0].is_near(slope, slope.abs() * 1e-6)
 }

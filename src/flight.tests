@@ -83,66 +83,137 @@ type Millimeters = Int where 10 <= it <= 150
 type DragPercent = Int where 10 <= it <= 150
 type Loading = Int where 0 <= it <= 20  // thrust, in multiples of the dry weight
 
-fn Sample.drag_coefficient(self) -> F64 { F64(@drag_percent) / 100.0 }
-
-fn Sample.propellant(self) -> F64 { F64(@grams) / 4.0 }
-
 // The points are a quarter of a second apart, and start at ignition.
-fn Sample.thrusts(self) -> List<F64> {
-  var loadings: List<F64> = [0.0, 15.0]
+fn Sample.launch(self) -> Launch {
+  var loadings: List<F64> = [0.0, 15.0], pairs = List<(F64, F64)>()
   for loading in @burn { loadings.push(F64(loading)) }
-  loadings.map(loading => loading * F64(@grams) / 1000.0 * g)
+  for index, loading in loadings {
+    pairs.push((F64(index) / 4.0, loading * F64(@grams) / 1000.0 * g))
+  }
+
+  Launch {
+    grams: F64(@grams),
+    millimeters: F64(@millimeters),
+    propellant: F64(@grams) / 4.0,
+    drag_coefficient: F64(@drag_percent) / 100.0,
+    pairs,
+  }
 }
 
-fn Sample.rocket(self) -> Rocket {
-  var pairs = List<(F64, F64)>()
-  for index, thrust in @thrusts() { pairs.push((F64(index) / 4.0, thrust)) }
-  rocket_of(F64(@grams), F64(@millimeters), @propellant(), pairs)
+// A flight in plain numbers. The first pair is at ignition.
+data Launch {
+  grams: F64,
+  millimeters: F64,
+  propellant: F64,
+  drag_coefficient: F64,
+  pairs: List<(F64, F64)>,
+}
+
+fn Launch.rocket(self) -> Rocket { rocket_of(@grams, @millimeters, @propellant, @pairs) }
+
+fn plain_density(altitude: F64) -> F64 {
+  if altitude <= 11_000.0 { return 1.225 * (1.0 - 2.25577e-5 * altitude).pow(4.25588) }
+  0.363918 * ((11_000.0 - altitude) / 6341.62).exp()
 }
 
 // A plain model that shares no code with `fly`. It takes tiny Euler steps, and returns the highest
 // altitude and its time.
-fn Sample.plain_apogee(self) -> (F64, F64) {
-  (thrusts, dt) = (@thrusts(), 0.0001)
-  impulse = (thrusts.sum() - thrusts[5] / 2.0) / 4.0
-  area = pi * (F64(@millimeters) / 2000.0).powi(2)
-  var altitude = 0.0, velocity = 0.0, delivered = 0.0, best = (0.0, 0.0), tick = 0
-  while tick < 12_500 or velocity > 0.0 {
-    (index, share) = (tick / 2500, (F64(tick % 2500) + 0.5) / 2500.0)
-    thrust = if index < 5 {
-      thrusts[index] * (1.0 - share) + thrusts[index + 1] * share
+fn Launch.plain_apogee(self) -> (F64, F64) {
+  (dt, area) = (0.0001, pi * (@millimeters / 2000.0).powi(2))
+  var impulse = 0.0
+  for index in 1..@pairs.size {
+    (before, after) = (@pairs[index - 1], @pairs[index])
+    impulse += (before.1 + after.1) / 2.0 * (after.0 - before.0)
+  }
+
+  var altitude = 0.0, velocity = 0.0, delivered = 0.0, best = (0.0, 0.0), tick = 0, next = 1
+  while next < @pairs.size or velocity > 0.0 {
+    time = (F64(tick) + 0.5) * dt
+    while next < @pairs.size and @pairs[next].0 < time { next += 1 }
+    thrust = if next < @pairs.size {
+      (before, after) = (@pairs[next - 1], @pairs[next])
+      share = (time - before.0) / (after.0 - before.0)
+      before.1 * (1.0 - share) + after.1 * share
     } else {
       0.0
     }
 
-    mass = (F64(@grams) + @propellant() * (1.0 - delivered / impulse)) / 1000.0
-    density = 1.225 * (1.0 - 2.25577e-5 * altitude).pow(4.25588)
-    drag = 0.5 * density * velocity * velocity.abs() * @drag_coefficient() * area
+    mass = (@grams + @propellant * (1.0 - delivered / impulse)) / 1000.0
+    drag = 0.5 * plain_density(altitude) * velocity * velocity.abs() * @drag_coefficient * area
     velocity += ((thrust - drag) / mass - g) * dt
-    if altitude == 0.0 { velocity = max(velocity, 0.0) }
     altitude += velocity * dt
     delivered += thrust * dt
     tick += 1
     if altitude > best.0 { best = (altitude, F64(tick) * dt) }
+    if altitude < 0.0 {
+      if best.0 > 1.0 { break }
+      altitude = 0.0
+      velocity = 0.0
+    }
   }
 
   best
 }
 
-test "matches a plain model" (sample: Sample) {
-  set_time_limit(120s)
-  apogee = fly(sample.rocket(), sample.drag_coefficient())
-  (altitude, time) = sample.plain_apogee()
+fn Launch.expect_plain_apogee(self) {
+  apogee = fly(@rocket(), @drag_coefficient)
+  (altitude, time) = @plain_apogee()
   expect apogee.altitude.v.is_near(altitude, altitude * 0.0005)
   expect apogee.time.v.is_near(time, 0.001)
 }
 
-test "the sensitivities match what a small change in drag does" (sample: Sample) {
-  set_time_limit(120s)
-  (rocket, drag, nudge) = (sample.rocket(), sample.drag_coefficient(), 0.0001)
+fn Launch.expect_true_slopes(self) {
+  (rocket, drag, nudge) = (@rocket(), @drag_coefficient, 0.0001)
   (below, apogee, above) = (fly(rocket, drag - nudge), fly(rocket, drag), fly(rocket, drag + nudge))
   meters = (above.altitude.v - below.altitude.v) / (2.0 * nudge)
   seconds = (above.time.v - below.time.v) / (2.0 * nudge)
   expect apogee.altitude.d[0].is_near(meters, 0.01 + meters.abs() * 0.001)
   expect apogee.time.d[0].is_near(seconds, 0.002 + seconds.abs() * 0.001)
+}
+
+test "matches a plain model" (sample: Sample) {
+  set_time_limit(120s)
+  sample.launch().expect_plain_apogee()
+}
+
+test "the sensitivities match what a small change in drag does" (sample: Sample) {
+  set_time_limit(120s)
+  sample.launch().expect_true_slopes()
+}
+
+// Generated samples stay below a kilometer or so, and seldom peak before burnout.
+test "a flight above 11 km has the right apogee and sensitivities" {
+  set_time_limit(120s)
+  (drag_coefficient, lowest) = each((0.4, 11_000.0), (0.3, 14_000.0), (0.2, 23_000.0))
+  pairs: List<(F64, F64)> = [(0.0, 0.0), (0.1, 2200.0), (4.0, 1800.0), (4.5, 0.0)]
+  launch = Launch { grams: 3000.0, millimeters: 75.0, propellant: 4000.0, drag_coefficient, pairs }
+  expect fly(launch.rocket(), drag_coefficient).altitude.v > lowest
+  launch.expect_plain_apogee()
+  launch.expect_true_slopes()
+}
+
+test "a burn in two pulses has the right apogee and sensitivities" {
+  set_time_limit(120s)
+
+  // The first pulse is a hop, a crash from a few meters, or a flight of about eight seconds. The
+  // second comes on the way up, on the way down or after that, and may be too weak to stop a fall.
+  (first, pause, second) = (each(2.0, 3.0, 10.0), each(2.0, 6.0, 12.0), each(0.5, 8.0, 30.0))
+  pairs: List<(F64, F64)> = [
+    (0.0, 0.0),
+    (0.5, first),
+    (1.0, 0.0),
+    (pause, 0.0),
+    (pause + 0.5, second),
+    (pause + 4.0, 0.0),
+  ]
+  launch = Launch {
+    grams: 100.0,
+    millimeters: 25.0,
+    propellant: 20.0,
+    drag_coefficient: 0.75,
+    pairs,
+  }
+
+  launch.expect_plain_apogee()
+  launch.expect_true_slopes()
 }
