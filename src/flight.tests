@@ -65,6 +65,19 @@ test "a rocket that has crashed doesn't fly again" {
   expect two_pulses(20.0, 50.0).time.v.is_near(two_pulses(6.0, 0.0).time.v, 1e-6)
 }
 
+test "a rocket can lift off again after a hop of 0.99 m, but not after one of 1.01 m" {
+  (newtons, height, lifts_off) = each((4.922, 0.99, true), (4.966, 1.01, false))
+  hop: List<(F64, F64)> = [(0.0, newtons), (0.1, newtons), (0.1001, 0.0)]
+  burn: List<(F64, F64)> = [(2.0, 0.0), (2.5, 10.0), (3.0, 0.0)]
+  hop_alone = fly(rocket_of(100.0, 25.0, 1e-9, hop), 0.0)
+  expect hop_alone.altitude.v.is_near(height, 0.001)
+
+  expected = if lifts_off { fly(rocket_of(100.0, 25.0, 1e-9, burn), 0.0) } else { hop_alone }
+  apogee = fly(rocket_of(100.0, 25.0, 1e-9, hop + burn), 0.0)
+  expect apogee.altitude.v.is_near(expected.altitude.v, 1e-4)
+  expect apogee.time.v.is_near(expected.time.v, 1e-5)
+}
+
 test "a flight that can't be worked out is refused" {
   pairs = each([(0.5, 1e300), (1.0, 0.0)], [(0.5, 10.0), (1e9, 10.0)])
   expect fly(rocket_of(100.0, 25.0, 10.0, pairs), 0.75, spare: 5000) fails :intractable
