@@ -66,7 +66,10 @@ fn Flight.advance(edit self, segment: Segment) {
 
   next = @state_at(segment, to)
   error = step_error(next, @rocket.step(@drag_coefficient, @state, segment, @time, to))
-  if not (error <= error_per_step) {  // An overflow makes the error NaN.
+
+  // A step that starts on the pad and ends in a fall has passed over a whole hop.
+  hides_hop = @state.altitude.v == 0.0 and @state.velocity.v == 0.0 and next.velocity.v < 0.0
+  if hides_hop or not (error <= error_per_step) {  // An overflow makes the error NaN.
     @step_size = min(@step_size, to - @time) / 2.0
     return
   }

@@ -34,6 +34,17 @@ test "a rocket that's too heavy stays on the pad" {
   expect fly(rocket_of(1100.0, 25.0, 10.0, [(0.5, 10.0), (1.0, 0.0)]), 0.75) fails :stays_on_pad
 }
 
+test "a rocket leaves the pad if its thrust exceeds its weight, however briefly" {
+  (share, burn) = (each(0.999, 1.001, 1.01, 1.1), each(0.005, 0.01, 0.1, 1.0))
+  rocket = rocket_of(100.0, 25.0, 1e-9, [(0.0, share * 0.1 * g), (burn, 0.0)])
+  if share < 1.0 {
+    expect fly(rocket, 0.0) fails :stays_on_pad
+  } else {
+    // The net force falls in a straight line, so the climb lasts twice as long as it's upward.
+    expect fly(rocket, 0.0).time.v.is_near(2.0 * burn * (1.0 - 1.0 / share), 1e-7)
+  }
+}
+
 test "a hop on the igniter's spike doesn't end the flight" {
   burn = [(1.0, 0.0), (1.1, 60.0), (2.0, 0.0)]
   smooth = fly(rocket_of(500.0, 40.0, 1e-9, burn), 0.75)
