@@ -33,6 +33,8 @@ fn below_peak(high: NonNegative, low: NonNegative, share: F64) -> F64 {
   high - (high - low) * share
 }
 
+fn Segment.has_thrust(self) -> Bool { @start.thrust > 0.0 or @end.thrust > 0.0 }
+
 // In newton-seconds.
 pub fn Segment.impulse(self) -> F64 {
   (@start.thrust + @end.thrust) / 2.0 * (@end.time - @start.time)
@@ -41,6 +43,8 @@ pub fn Segment.impulse(self) -> F64 {
 // A whole burn, from ignition to burnout. Its segments follow one another without gaps.
 pub type Curve { pub readonly segments: List<Segment>, pub readonly impulse: F64 }
   claim @segments.size > 0 and @impulse > 0.0
+  claim @segments[0].start.time == 0.0
+  claim every index in 1..@segments.size { @segments[index - 1].end == @segments[index].start }
 
 pub type CurveError =
   | out_of_order(Size)  // the index of the point that's no later than the one before it
@@ -50,8 +54,46 @@ pub type CurveError =
 // Joins the points. Thrust rises from zero at ignition if the first point is later than that, and
 // stops at the last point. Zeros after the thrust has ended aren't part of the burn.
 pub fn Curve.new(points: [Point]) -> Curve {
+  // Each segment joins two neighboring points, in order.
+  claim if succeeds {
+    every index, segment in result.segments {
+      index + 1 < from_ignition(points).size
+        and segment.start == from_ignition(points)[index]
+        and segment.end == from_ignition(points)[index + 1]
+    }
+  }
+
+  // Burnout is when thrust ends for good: there's some until then, and none after.
+  claim if succeeds {
+    result.segments.last() is some(last) and last.start.thrust + last.end.thrust > 0.0
+  }
+
+  claim if succeeds {
+    every point in points {
+      if point.time > result.burnout() { point.thrust == 0.0 }
+    }
+  }
+
   var segments = List<Segment>(), previous = Point { time: 0.0, thrust: 0.0 }
+  spec path = from_ignition(points)
+  spec added = path.size - points.size
   for index, point in points {
+    invariant segments.size == max(index + added - 1, 0)
+    invariant if index > 0 {
+      previous == points[index - 1]
+    } else {
+      previous == Point { time: 0.0, thrust: 0.0 }
+    }
+
+    invariant every at, segment in segments {
+      segment.start == path[at] and segment.end == path[at + 1]
+    }
+
+    invariant every at in 0..index { points[at].time <= previous.time }
+    invariant every a in 0..index {
+      every b in a..index { points[a].time <= points[b].time }
+    }
+
     if previous.time < point.time {
       segments.push(Segment { start: previous, end: point })
     } else if index > 0 {
@@ -61,13 +103,37 @@ pub fn Curve.new(points: [Point]) -> Curve {
     previous = point
   }
 
-  last =
-    segments.find_last_where(segment => segment.impulse() > 0.0) else fail CurveError.no_impulse
+  last = segments.find_last_where(segment => segment.has_thrust()) else fail CurveError.no_impulse
+  prove every at in 0..points.size {
+    if at + added > last + 1 {
+      points[at].thrust == 0.0
+    } else {
+      points[at].time <= segments[last].end.time
+    }
+  } by {
+    prove points[at] == path[at + added]
+    prove if at + added > last + 1 {
+      segments[at + added - 1].end == points[at] and not segments[at + added - 1].has_thrust()
+    }
+
+    prove segments[last].end == points[last + 1 - added]
+  }
+
   segments.truncate(last + 1)
 
   impulse = segments.sum(segment => segment.impulse())
+  if impulse == 0.0 { fail CurveError.no_impulse }
   if not (0.0 < impulse <= F64.max_value()) { fail CurveError.impulse_overflows }
   Curve { segments, impulse }
+}
+
+// The points that a curve passes through.
+pub spec fn from_ignition(points: [Point]) -> [Point] {
+  if points.size > 0 and points[0].time == 0.0 {
+    points
+  } else {
+    [Point { time: 0.0, thrust: 0.0 }] + points
+  }
 }
 
 // In seconds since ignition. An ejection delay counts from here.

@@ -25,6 +25,7 @@ test "a curve rises from zero unless it has a point at ignition" {
 test "burnout is when thrust ends for good" {
   expect curve_of([(1.0, 10.0), (2.0, 0.0), (9.0, 0.0)]).burnout() == 2.0
   expect curve_of([(1.0, 10.0), (2.0, 0.0), (3.0, 0.0), (4.0, 1.0)]).burnout() == 4.0
+  expect curve_of([(1.0, 10.0), (2.0, 0.0), (3.0, 5e-324)]).burnout() == 3.0
 }
 
 test "points have to be in order of time" {
@@ -36,5 +37,6 @@ test "a curve needs an impulse that can be added up" {
   expect curve_of([]) fails CurveError.no_impulse
   expect curve_of([(0.0, 5.0)]) fails CurveError.no_impulse
   expect curve_of([(1.0, 0.0), (2.0, 0.0)]) fails CurveError.no_impulse
+  expect curve_of([(1.0, 5e-324)]) fails CurveError.no_impulse
   expect curve_of([(1e200, 1e200)]) fails CurveError.impulse_overflows
 }
