@@ -1,5 +1,5 @@
 // Steps a rocket from ignition until it can't climb any higher.
-import ./motion { Rocket, State, Tracked }
+import ./motion { Rocket, State, Tracked, midpoint }
 import ./thrust { NonNegative, Point, Segment }
 
 // The highest point of a flight, in meters above the pad and seconds since ignition.
@@ -20,6 +20,11 @@ const spare_steps = 2_000_000
 // again. That happens when a heavy rocket hops on the igniter's spike.
 const rod_length = 1.0
 
+const no_thrust = Segment {
+  start: Point { time: 0.0, thrust: 0.0 },
+  end: Point { time: F64.max_value(), thrust: 0.0 },
+}
+
 type Flight {
   rocket: Rocket,
   drag_coefficient: NonNegative,
@@ -31,10 +36,14 @@ type Flight {
   has_crashed: Bool = false,
 }
   claim @state.mass.v >= @rocket.dry_mass
+  claim @steps_left >= 0 and @time >= 0.0 and @step_size >= 0.0
 
 // A weak or interrupted burn can have its apogee before burnout, or have several peaks, so this
 // follows the whole burn and returns the highest.
 pub fn fly(rocket: Rocket, drag_coefficient: NonNegative, spare: Size = spare_steps) -> Apogee {
+  claim terminates
+  claim never panics
+
   segments = rocket.curve.segments
   var flight = Flight {
     rocket,
@@ -43,16 +52,19 @@ pub fn fly(rocket: Rocket, drag_coefficient: NonNegative, spare: Size = spare_st
     steps_left: segments.size + spare,
   }
 
-  for segment in segments {
-    while flight.time < segment.end.time and not flight.has_crashed { flight.advance(segment) }
+  for index, segment in segments {
+    invariant flight.has_crashed
+      or index == segments.size
+      or segments[index].start.time <= flight.time
+
+    while flight.time < segment.end.time and not flight.has_crashed {
+      invariant flight.has_crashed or segment.start.time <= flight.time
+
+      flight.advance(segment)
+    }
   }
 
-  while flight.state.velocity.v > 0.0 {
-    flight.advance(Segment {
-      start: Point { time: flight.time, thrust: 0.0 },
-      end: Point { time: F64.max_value(), thrust: 0.0 },
-    })
-  }
+  while flight.state.velocity.v > 0.0 { flight.advance(no_thrust) }
 
   flight.highest else fail FlightError.stays_on_pad
 }
@@ -60,6 +72,12 @@ pub fn fly(rocket: Rocket, drag_coefficient: NonNegative, spare: Size = spare_st
 // Tries one step. It never passes the segment's end, since the thrust has a corner there. If the
 // step isn't accurate enough, time stands still and the next try is shorter.
 fn Flight.advance(edit self, segment: Segment) {
+  proved require segment.start.time <= @time
+
+  claim never panics
+  claim @time >= old @time
+  claim if succeeds { @steps_left < old @steps_left }
+
   to = min(@time + @step_size, segment.end.time)
   if @steps_left == 0 or to <= @time { fail FlightError.intractable }
   @steps_left -= 1
@@ -96,9 +114,12 @@ fn Flight.has_been_above(self, altitude: F64) -> Bool {
 
 // Looks ahead to the time `to`, in two half steps.
 fn Flight.state_at(self, segment: Segment, to: F64) -> State {
+  proved require segment.start.time <= @time <= to <= segment.end.time
+
+  claim never panics
   claim result.mass.v >= @rocket.dry_mass
 
-  middle = @time + (to - @time) / 2.0
+  middle = midpoint(@time, to)
   halfway = @rocket.step(@drag_coefficient, @state, segment, @time, middle)
   @rocket.step(@drag_coefficient, halfway, segment, middle, to)
 }
@@ -117,9 +138,15 @@ fn disagreement(a: Tracked, b: Tracked) -> F64 {
 
 // Finds where the velocity falls to zero, given that it does so between now and `to`.
 fn Flight.peak_before(self, segment: Segment, to: F64) -> Apogee {
+  proved require segment.start.time <= @time <= to <= segment.end.time
+
+  claim never panics
+
   var rising = @time, falling = to
   for _ in 0..40 {
-    middle = rising + (falling - rising) / 2.0
+    invariant @time <= rising <= falling <= to
+
+    middle = midpoint(rising, falling)
     if @state_at(segment, middle).velocity.v > 0.0 { rising = middle } else { falling = middle }
   }
 

@@ -52,16 +52,27 @@ pub fn Rocket.step(
   to: F64,
 ) -> State {
   proved require state.mass.v >= @dry_mass
+  proved require segment.start.time <= from <= to <= segment.end.time
 
+  claim never panics
   claim result.mass.v >= @dry_mass
 
   span = to - from
-  middle_thrust = segment.thrust_at(from + span / 2.0)
+  middle_thrust = segment.thrust_at(midpoint(from, to))
   k1 = @rates(drag_coefficient, state, segment.thrust_at(from))
   k2 = @rates(drag_coefficient, @changed(state, k1 * (span / 2.0)), middle_thrust)
   k3 = @rates(drag_coefficient, @changed(state, k2 * (span / 2.0)), middle_thrust)
   k4 = @rates(drag_coefficient, @changed(state, k3 * span), segment.thrust_at(to))
   @changed(state, (k1 + (k2 + k3) * 2.0 + k4) * (span / 6.0))
+}
+
+// The `min` is for the prover, which has to allow that the sum may round to more than `to`.
+pub fn midpoint(from: F64, to: F64) -> F64 {
+  proved require 0.0 <= from <= to <= F64.max_value()
+
+  claim from <= result <= to
+
+  min(from + (to - from) / 2.0, to)
 }
 
 // The steps of a burn add up to exactly the propellant, apart from rounding, which could take a

@@ -12,6 +12,9 @@ pub data Request { rocket: Rocket, drag: DragRange, delays: Delays, tolerance: S
 pub data Plan { low_drag: Apogee, high_drag: Apogee, coasts: Coasts, advice: Advice }
 
 pub fn make(request: Request) -> Plan {
+  claim terminates
+  claim never panics
+
   // The coasts are those of the flights at the two ends of the range.
   claim if succeeds {
     identical(result.low_drag, fly(request.rocket, request.drag.low))

@@ -10,6 +10,7 @@ pub data Segment { start: Point, end: Point } where start.time < end.time
 
 pub fn Segment.thrust_at(self, time: F64) -> F64 {
   require @start.time <= time <= @end.time
+  proved require @start.time <= time <= @end.time
 
   claim result <= max(@start.thrust, @end.thrust)
   claim result >= 0.0
