@@ -1,4 +1,6 @@
 // The `apogee` command. It reads the command line and the thrust curve, and prints the plan.
+must not panic
+
 import cli
 import io
 import system

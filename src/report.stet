@@ -86,6 +86,8 @@ fn row(label: Text, cells: List<Text>) -> List<Text> { [label] + cells }
 
 // Returns what `drag_step` does to a number, with a sign unless it rounds to nothing.
 fn change(number: Tracked, places: Int) -> Text {
+  require 0 <= places <= 3
+
   amount = (number.d[0] * drag_step).round_to(places)
   sign = if amount < 0.0 { "-" } else if amount > 0.0 { "+" } else { "" }
   "{sign}{amount.abs().to_fixed(places)}"
