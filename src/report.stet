@@ -34,8 +34,6 @@ proof fn contains_start_of_ending(text: [u8], ending: [u8], start: [u8]) {
   require text.ends_with(ending), ending.starts_with(start)
 
   claim text.contains(start)
-
-  prove appears_at(text, start, text.size - ending.size)
 }
 
 // A table with a column for each end of the drag range.

@@ -90,7 +90,6 @@ pub fn Curve.new(points: [Point]) -> Curve {
       segment.start == path[at] and segment.end == path[at + 1]
     }
 
-    invariant every at in 0..index { points[at].time <= previous.time }
     invariant every a in 0..index {
       every b in a..index { points[a].time <= points[b].time }
     }
@@ -112,11 +111,6 @@ pub fn Curve.new(points: [Point]) -> Curve {
       points[at].time <= segments[last].end.time
     }
   } by {
-    prove points[at] == path[at + added]
-    prove if at + added > last + 1 {
-      segments[at + added - 1].end == points[at] and not segments[at + added - 1].has_thrust()
-    }
-
     prove segments[last].end == points[last + 1 - added]
   }
 
