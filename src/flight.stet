@@ -104,8 +104,19 @@ fn Flight.advance(edit self, segment: Segment) {
   @state = next
   if next.altitude.v < 0.0 {
     @has_crashed = @has_been_above(rod_length)
-    @state = State { ..next, altitude: Tracked(0.0), velocity: Tracked(0.0) }
+    @state = @landed(segment.thrust_at(to))
   }
+}
+
+// Returns the state of a rocket that the ground has just stopped. If the thrust lifts it again at
+// once, a change in drag that makes it land later leaves it that much less time to gain speed.
+fn Flight.landed(self, thrust: F64) -> State {
+  claim result.mass.v >= @rocket.dry_mass
+
+  at_rest = State { ..@state, altitude: Tracked(0.0), velocity: Tracked(0.0) }
+  acceleration = @rocket.rates(@drag_coefficient, at_rest, thrust).velocity.v
+  later_by = if @state.velocity.v < 0.0 { -@state.altitude.d[0] / @state.velocity.v } else { 0.0 }
+  State { ..at_rest, velocity: Tracked { v: 0.0, d: [-acceleration * later_by] } }
 }
 
 fn Flight.has_been_above(self, altitude: F64) -> Bool {

@@ -94,6 +94,29 @@ test "a flight that can't be worked out is refused" {
   expect fly(rocket_of(100.0, 25.0, 10.0, pairs), 0.75, spare: 5000) fails :intractable
 }
 
+test "the limit on steps leaves one for each segment of the curve" {
+  // The coast takes about 400 steps.
+  rocket = rocket_of(100.0, 25.0, 10.0, retraced([(0.0, 0.0), (0.5, 10.0), (1.0, 0.0)], 1000))
+  expect fly(rocket, 0.75, spare: 500) succeeds
+  expect fly(rocket, 0.75, spare: 300) fails :intractable
+}
+
+// Returns the same lines, each cut into `parts`.
+fn retraced(pairs: [(F64, F64)], parts: Int) -> List<(F64, F64)> {
+  var traced: List<(F64, F64)> = [pairs[0]]
+  for index in 1..pairs.size {
+    (before, after) = (pairs[index - 1], pairs[index])
+    for part in 1..=parts {
+      share = F64(part) / F64(parts)
+      traced.push(
+        (before.0 + (after.0 - before.0) * share, before.1 * (1.0 - share) + after.1 * share)
+      )
+    }
+  }
+
+  traced
+}
+
 // Any rocket from 20 g to 2 kg, on a motor with a spike and then an uneven burn.
 data Sample {
   grams: Grams,
@@ -186,8 +209,8 @@ fn Launch.expect_plain_apogee(self) {
   expect apogee.time.v.is_near(time, 0.001)
 }
 
-fn Launch.expect_true_slopes(self) {
-  (rocket, drag, nudge) = (@rocket(), @drag_coefficient, 0.0001)
+fn Launch.expect_true_slopes(self, nudge: F64 = 0.0001) {
+  (rocket, drag) = (@rocket(), @drag_coefficient)
   (below, apogee, above) = (fly(rocket, drag - nudge), fly(rocket, drag), fly(rocket, drag + nudge))
   meters = (above.altitude.v - below.altitude.v) / (2.0 * nudge)
   seconds = (above.time.v - below.time.v) / (2.0 * nudge)
@@ -240,4 +263,73 @@ test "a burn in two pulses has the right apogee and sensitivities" {
 
   launch.expect_plain_apogee()
   launch.expect_true_slopes()
+}
+
+// Flights with sudden changes, where the length of a step matters most. Each curve ends with a
+// trace of thrust, so that it lasts past apogee.
+fn abrupt_launches() -> List<Launch> {
+  usual = Launch {
+    grams: 100.0,
+    millimeters: 25.0,
+    propellant: 20.0,
+    drag_coefficient: 0.75,
+    pairs: [],
+  }
+
+  [
+    // It leaves the pad partway through a step.
+    Launch { ..usual, pairs: [(0.0, 0.0), (0.073, 10.0), (0.3, 0.0), (2.0, 1e-12)] },
+    // Drag stops it within milliseconds.
+    Launch {
+      ..usual,
+      grams: 2.0,
+      millimeters: 300.0,
+      pairs: [(0.0, 30.0), (0.2, 30.0), (0.21, 0.0), (0.4, 1e-12)],
+    },
+  ]
+}
+
+// A step never passes a point of the curve, so more points force shorter steps. This is far more
+// exact than the plain model, but only shows errors that come from the length of a step.
+fn Launch.expect_same_with_shorter_steps(self, within: F64) {
+  apogee = fly(@rocket(), @drag_coefficient)
+  exact = fly(Launch { ..self, pairs: retraced(@pairs, 5000) }.rocket(), @drag_coefficient)
+  for (found, expected) in [(apogee.altitude, exact.altitude), (apogee.time, exact.time)] {
+    expect found.v.is_near(expected.v, within)
+    expect found.d[0].is_near(expected.d[0], within)
+  }
+}
+
+test "a flight with sudden changes has the right apogee and sensitivities" {
+  set_time_limit(120s)
+  launch = abrupt_launches()[each(0..2)]
+  launch.expect_same_with_shorter_steps(1e-6)
+  launch.expect_true_slopes()
+}
+
+test "a rocket that lands from a hop under full thrust has the right apogee and sensitivities" {
+  set_time_limit(120s)
+  pairs: List<(F64, F64)> = [
+    (0.0, 8.0),
+    (0.1, 0.0),
+    (0.55, 0.0),
+    (0.6, 2.0),
+    (1.0, 6.0),
+    (1.1, 0.0),
+    (2.5, 1e-12),
+  ]
+  launch = Launch {
+    grams: 100.0,
+    millimeters: 200.0,
+    propellant: 20.0,
+    drag_coefficient: 0.75,
+    pairs,
+  }
+
+  launch.expect_plain_apogee()
+
+  // The ground is only found to within 1e-5 m. That limits the accuracy, and would swamp the effect
+  // of the usual nudge.
+  launch.expect_same_with_shorter_steps(5e-5)
+  launch.expect_true_slopes(nudge: 0.01)
 }
