@@ -23,6 +23,32 @@ test "a line that isn't a point is refused, even where a header could be" {
   expect complaint("{line}\n9 1\n") == "line 1: expected a time in seconds and a thrust in newtons"
 }
 
+test "a header is skipped, whatever its name, delays and maker are" {
+  line = each(
+    "C6 18 70 P 0.0108 0.0231 Example",
+    "C6 18 70 5 0.0108 0.0231 Example Motor Works",
+    "1200 18 70 5 0.0108 0.0231 Example",
+  )
+  expect parse("{line}\n0.2 14\n1.8 0") == curve_of([(0.2, 14.0), (1.8, 0.0)])
+}
+
+test "a line that's nearly a header isn't skipped" {
+  line = each(
+    "0.1 5 0.2 6 0.3 N",
+    "0.1 5 is the first point of all",
+    "C6 x 70 P 0.0108 0.0231 Example",
+    "C6 18 x P 0.0108 0.0231 Example",
+    "C6 18 70 P x 0.0231 Example",
+    "C6 18 70 P 0.0108 x Example",
+  )
+  expect complaint("{line}\n9 1\n") == "line 1: expected a time in seconds and a thrust in newtons"
+}
+
+test "a header can't follow a point or another header" {
+  expect complaint("{each("1 5\n", header)}{header}2 5")
+    == "line 2: only one motor can be in the file, with its header first"
+}
+
 test "each other mistake is named" {
   expect complaint("1 5\n2 -0.1") == "line 2: a time or a thrust can't be negative"
   expect complaint("-1 5") == "line 1: a time or a thrust can't be negative"
