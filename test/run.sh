@@ -35,8 +35,21 @@ awk 'BEGIN {
 expect_exit 0 "$PROGRAM" many $rocket --tolerance 1.5
 diff expected out
 
+# A curve can come from a pipe.
+cat few | expect_exit 0 "$PROGRAM" /dev/stdin $rocket --tolerance 1.5
+diff expected out
+
 expect_exit 1 "$PROGRAM" few $rocket --tolerance 0.1
 expect_text out 'The drag range is too wide'
+
+# The limit of two million steps allows five hours, but not six. Here they're spent on the pad.
+printf '18000 0\n18000.25 12\n18002 0\n' > five_hours
+expect_exit 0 "$PROGRAM" five_hours $rocket --tolerance 1.5
+expect_text out 'Use the 5 s delay. It fires within 1.149 s of apogee'
+
+printf '21600 0\n21600.25 12\n21602 0\n' > six_hours
+expect_exit 2 "$PROGRAM" six_hours $rocket --tolerance 1.5
+expect_text err 'too long or too violent'
 
 # A burn of 30 years uses up every step that's allowed.
 printf '0.25 12\n1e9 12\n' > endless
