@@ -38,6 +38,32 @@ test "recommends a delay" with scenarios {
   })
 }
 
+test "reports on a flight above 11 km" with scenarios {
+  with_tool(() => {
+    scenarios.write_file("big.eng", "0.1 2200\n4 1800\n4.5 0\n")
+    rocket = "--dry-mass 3000 --diameter 75 --propellant 4000 --drag 0.275 0.325"
+    expect run_command("big.eng {rocket} --delays 39.5,42.25,45 --tolerance 3.5") == CommandResult {
+      stdout: """
+        The motor gives 8360.00 Ns, and burns out at 4.500 s.
+
+        Drag coefficient            0.275         0.325
+        Apogee                  16541.4 m     13891.5 m
+          per +0.1 of drag      -6486.0 m     -4325.5 m
+        Time to apogee           49.118 s      43.551 s
+          per +0.1 of drag      -13.227 s      -9.351 s
+        Ideal delay              44.618 s      39.051 s
+
+        39.5 s delay        5.118 s early  0.449 s late
+        42.25 s delay       2.368 s early  3.199 s late  fits
+        45 s delay           0.382 s late  5.949 s late
+
+        Use the 42.25 s delay. It fires within 3.199 s of apogee, and the tolerance is 3.5 s.
+
+        """,
+    }
+  })
+}
+
 test "a delay with decimals is recommended as it was supplied" with scenarios {
   with_tool(() => {
     result = run_command("c6.eng {usual} --delays 3.25,5.4,7.125 --tolerance 0.35")
