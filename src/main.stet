@@ -11,6 +11,9 @@ import ./plan { DragRange, Request }
 import ./report
 import ./thrust { NonNegative }
 
+// So the claims on `run` cover all that's printed, apart from the help.
+claim never uses Stdout except [run, cli.read, cli.report]
+
 // Predicts a model rocket's apogee, and picks an ejection delay.
 data Options {
   curve: cli.File,  // the thrust curve: seconds and newtons on each line, or a RASP .eng file
@@ -131,6 +134,15 @@ fn run(options: Options) -> Outcome {
 }
 
 fn main() -> u8 {
+  claim run.calls.size <= 1
+  claim before run(given) {
+    last cli.read<Options>(_, _, _, _, _) returned read and identical(given, read)
+  }
+
+  claim every run(_) returned outcome {
+    result == if outcome == :recommended { 0 } else { 1 }
+  }
+
   options = cli.read<Options>("apogee") catch e { return cli.report(e) }
   outcome = run(options) catch failure {
     return io.report(failure.outcome.exit_code, "apogee: {system.unquoted_line(failure.message)}")
