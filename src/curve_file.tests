@@ -34,6 +34,7 @@ test "a header is skipped, whatever its name, delays and maker are" {
 
 test "a line that's nearly a header isn't skipped" {
   line = each(
+    "C6 18 70 P 0.0108 0.0231",
     "0.1 5 0.2 6 0.3 N",
     "0.1 5 is the first point of all",
     "C6 x 70 P 0.0108 0.0231 Example",
