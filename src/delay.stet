@@ -53,6 +53,9 @@ pub fn Coasts.window(self, tolerance: Span) -> Window {
 pub fn Coasts.closest(self, delays: Delays) -> Span {
   claim delays.has(result)
   claim every delay in delays { @miss(result) <= @miss(delay) }
+  claim every delay in delays {
+    if delay < result { @miss(result) < @miss(delay) }
+  }
 
   delays.min_by(delay => (@miss(delay), delay)) else panic("there's at least one delay")
 }
@@ -61,7 +64,7 @@ pub fn choose(delays: Delays, coasts: Coasts, tolerance: Span) -> Advice {
   claim (result is :recommend(_)) == any delay in delays { fits(delay, coasts, tolerance) }
   claim if result is :recommend(chosen) { delays.has(chosen) and fits(chosen, coasts, tolerance) }
   claim if result is :recommend(chosen) {
-    every delay in delays { coasts.miss(chosen) <= coasts.miss(delay) }
+    every delay in delays { (coasts.miss(chosen), chosen) <= (coasts.miss(delay), delay) }
   }
 
   claim if result is :none_fits(reason) { is_true(reason, delays, coasts, tolerance) }

@@ -31,6 +31,10 @@ pub fn make(request: Request) -> Plan {
     succeeds
   }
 
+  claim if succeeds {
+    result.advice == delay.choose(request.delays, result.coasts, request.tolerance)
+  }
+
   claim if succeeds and result.advice is :recommend(chosen) {
     request.delays.has(chosen) and fits(chosen, result.coasts, request.tolerance)
   }
