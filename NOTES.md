@@ -21,6 +21,9 @@
 ## Other rules
 - If two delays miss by the same amount, the shorter is recommended. A miss that equals the tolerance
   qualifies.
+- The table marks each delay that qualifies with "fits", so it always agrees with the verdict.
+- A recommendation comes with a warning if, at either end of the drag range, a fall from apogee
+  without drag would be over by the time that the charge fires.
 - Delays and the tolerance have at most three decimals, and are from 0 to a billion seconds.
 - A curve's times have to increase, and it needs some thrust. Thrust rises from zero at ignition
   unless there's a point at time 0, and stops at the last point.
