@@ -45,6 +45,12 @@ test "a rocket leaves the pad if its thrust exceeds its weight, however briefly"
   }
 }
 
+test "a rocket whose thrust only equals its weight stays on the pad" {
+  // 71 g weighs 0.69627215 N, and the thrust falls a little faster than the weight.
+  pairs = [(0.0, 0.69627215), (1.0, 0.6472389), (1.1, 0.0)]
+  expect fly(rocket_of(66.0, 25.0, 5.0, pairs), 0.7) fails :stays_on_pad
+}
+
 test "a hop on the igniter's spike doesn't end the flight" {
   burn = [(1.0, 0.0), (1.1, 60.0), (2.0, 0.0)]
   smooth = fly(rocket_of(500.0, 40.0, 1e-9, burn), 0.75)
@@ -92,6 +98,11 @@ test "a rocket can lift off again after a hop of 0.99 m, but not after one of 1.
 test "a flight that can't be worked out is refused" {
   pairs = each([(0.5, 1e300), (1.0, 0.0)], [(0.5, 10.0), (1e9, 10.0)])
   expect fly(rocket_of(100.0, 25.0, 10.0, pairs), 0.75, spare: 5000) fails :intractable
+}
+
+test "a flight whose sensitivity isn't a number is refused" {
+  pairs = [(0.0, 5.0), (2e-239, 0.980665), (6e-82, 1e-9)]
+  expect fly(rocket_of(90.0, 1e-199, 10.0, pairs), 0.0) fails :intractable
 }
 
 test "the limit on steps leaves one for each segment of the curve" {
