@@ -5,6 +5,13 @@ import ./thrust { NonNegative, Point, Segment }
 // The highest point of a flight, in meters above the pad and seconds since ignition.
 pub data Apogee { altitude: Tracked, time: Tracked }
 
+fn Apogee.is_finite(self) -> Bool {
+  @altitude.v.is_finite()
+    and @altitude.d[0].is_finite()
+    and @time.v.is_finite()
+    and @time.d[0].is_finite()
+}
+
 pub table FlightError | message: Str {
   stays_on_pad        | "the rocket stays on the pad, because the thrust never exceeds its weight"
   intractable         | "the flight is too long or too violent to work out. Check the inputs' units"
@@ -43,6 +50,7 @@ type Flight {
 pub fn fly(rocket: Rocket, drag_coefficient: NonNegative, spare: Size = spare_steps) -> Apogee {
   claim terminates
   claim never panics
+  claim if succeeds { result.is_finite() }
 
   segments = rocket.curve.segments
   var flight = Flight {

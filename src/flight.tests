@@ -51,6 +51,18 @@ test "a rocket whose thrust only equals its weight stays on the pad" {
   expect fly(rocket_of(66.0, 25.0, 5.0, pairs), 0.7) fails :stays_on_pad
 }
 
+test "rounding never lifts a rocket whose thrust equals its weight" {
+  for grams in 20..=400 {
+    // This is the weight in newtons, as it's read from a file that gives all of its digits.
+    weight = F64((grams + 5) * 980_665) / 1e8
+    dry_weight = F64(grams * 980_665) / 1e8
+    at_ignition = rocket_of(F64(grams), 25.0, 5.0, [(0.0, weight), (0.1, 0.0)])
+    at_burnout = rocket_of(F64(grams), 25.0, 5.0, [(0.1, dry_weight)])
+    expect fly(at_ignition, 0.75) fails :stays_on_pad
+    expect fly(at_burnout, 0.75) fails :stays_on_pad
+  }
+}
+
 test "a hop on the igniter's spike doesn't end the flight" {
   burn = [(1.0, 0.0), (1.1, 60.0), (2.0, 0.0)]
   smooth = fly(rocket_of(500.0, 40.0, 1e-9, burn), 0.75)
