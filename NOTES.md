@@ -28,8 +28,8 @@
 - A curve's times have to increase, and it needs some thrust. Thrust rises from zero at ignition
   unless there's a point at time 0, and stops at the last point.
 - Burnout is when thrust ends for good, so zeros at the end of a curve don't put it off.
-- The pad holds the rocket until thrust exceeds its weight. If that never happens, there's no report,
-  and the exit code is 1.
+- The pad holds the rocket until thrust exceeds its weight, by a billionth of that weight or more. If
+  that never happens, there's no report, and the exit code is 1.
 - Apogee is the highest point of the whole flight, even if it comes before burnout.
 - A rocket that sinks back without having climbed above 1 m can lift off again. From any higher, it
   has crashed, and later thrust doesn't lift it.

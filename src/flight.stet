@@ -74,7 +74,9 @@ pub fn fly(rocket: Rocket, drag_coefficient: NonNegative, spare: Size = spare_st
 
   while flight.state.velocity.v > 0.0 { flight.advance(no_thrust) }
 
-  flight.highest else fail FlightError.stays_on_pad
+  apogee = flight.highest else fail FlightError.stays_on_pad
+  if not apogee.is_finite() { fail FlightError.intractable }
+  apogee
 }
 
 // Tries one step. It never passes the segment's end, since the thrust has a corner there. If the

@@ -17,6 +17,10 @@ pub data State { altitude: Tracked, velocity: Tracked, mass: Tracked }
 
 pub State is vector
 
+// The pad lets go at this acceleration, which is when thrust exceeds weight by a billionth. That's
+// far more than rounding, which could otherwise lift a rocket whose thrust equals its weight.
+const least_lift = gravity * 1e-9
+
 pub fn Rocket.on_pad(self) -> State {
   claim result.mass.v >= @dry_mass
 
@@ -32,7 +36,8 @@ pub fn Rocket.rates(self, drag_coefficient: NonNegative, state: State, thrust: F
   dynamic_pressure = air.density(state.altitude) * state.velocity * state.velocity.abs() / 2.0
   drag = dynamic_pressure * coefficient * area
   acceleration = (thrust - drag) / (state.mass / 1000.0) - gravity
-  is_held_by_pad = state.altitude.v <= 0.0 and state.velocity.v == 0.0 and acceleration.v < 0.0
+  is_held_by_pad =
+    state.altitude.v <= 0.0 and state.velocity.v == 0.0 and acceleration.v < least_lift
 
   State {
     altitude: state.velocity,
