@@ -107,6 +107,20 @@ test "a rocket can lift off again after a hop of 0.99 m, but not after one of 1.
   expect apogee.time.v.is_near(expected.time.v, 1e-5)
 }
 
+test "a rocket that lands from a hop as its motor comes up to thrust starts again from rest" {
+  pairs = [(0.013, 239.1), (0.052, 0.0), (0.185, 0.0), (0.209, 2208.0), (0.8, 2208.0), (0.9, 0.0)]
+  apogee = fly(rocket_of(5000.0, 25.0, 1000.0, pairs), 0.75)
+
+  // These are from a separate integrator, with steps of a microsecond.
+  expect apogee.altitude.v.is_near(3028.901, 0.01)
+  expect apogee.time.v.is_near(24.9199, 1e-4)
+}
+
+test "a rocket has crashed even if thrust would have stopped its fall just below the ground" {
+  pairs = [(0.05, 1200.0), (0.06, 0.0), (1.1853, 0.0), (1.1953, 5000.0), (1.4853, 0.0)]
+  expect fly(rocket_of(5000.0, 25.0, 1000.0, pairs), 0.75).altitude.v.is_near(1.636, 0.001)
+}
+
 test "a flight that can't be worked out is refused" {
   pairs = each([(0.5, 1e300), (1.0, 0.0)], [(0.5, 10.0), (1e9, 10.0)])
   expect fly(rocket_of(100.0, 25.0, 10.0, pairs), 0.75, spare: 5000) fails :intractable
