@@ -202,8 +202,8 @@ fn plain_density(altitude: F64) -> F64 {
 
 // A plain model that shares no code with `fly`. It takes tiny Euler steps, and returns the highest
 // altitude and its time.
-fn Launch.plain_apogee(self) -> (F64, F64) {
-  (dt, area) = (0.0001, pi * (@millimeters / 2000.0).powi(2))
+fn Launch.plain_apogee(self, dt: F64 = 0.0001) -> (F64, F64) {
+  area = pi * (@millimeters / 2000.0).powi(2)
   var impulse = 0.0
   for index in 1..@pairs.size {
     (before, after) = (@pairs[index - 1], @pairs[index])
@@ -328,9 +328,9 @@ fn abrupt_launches() -> List<Launch> {
 
 // A step never passes a point of the curve, so more points force shorter steps. This is far more
 // exact than the plain model, but only shows errors that come from the length of a step.
-fn Launch.expect_same_with_shorter_steps(self, within: F64) {
+fn Launch.expect_same_with_shorter_steps(self, within: F64, parts: Int = 5000) {
   apogee = fly(@rocket(), @drag_coefficient)
-  exact = fly(Launch { ..self, pairs: retraced(@pairs, 5000) }.rocket(), @drag_coefficient)
+  exact = fly(Launch { ..self, pairs: retraced(@pairs, parts) }.rocket(), @drag_coefficient)
   for (found, expected) in [(apogee.altitude, exact.altitude), (apogee.time, exact.time)] {
     expect found.v.is_near(expected.v, within)
     expect found.d[0].is_near(expected.d[0], within)
@@ -369,4 +369,46 @@ test "a rocket that lands from a hop under full thrust has the right apogee and 
   // of the usual nudge.
   launch.expect_same_with_shorter_steps(5e-5)
   launch.expect_true_slopes(nudge: 0.01)
+}
+
+// A spike lifts a 1 kg rocket for a few hundredths of a second, and the main pulse comes up to
+// thrust before, during or after its landing. Thrusts are in multiples of the weight.
+data Hop { spike: Spike, pause_us: Pause, rise_ms: Rise, pulse: Pulse }
+
+type Spike = Int where 2 <= it <= 4
+type Pause = Int where 1 <= it <= 50_000
+type Rise = Int where 1 <= it <= 20
+type Pulse = Int where 10 <= it <= 30
+
+fn Hop.launch(self) -> Launch {
+  start = 0.02 + F64(@pause_us) / 1e6
+  pairs: List<(F64, F64)> = [
+    (0.0, 0.0),
+    (0.01, F64(@spike) * g),
+    (0.02, 0.0),
+    (start, 0.0),
+    (start + F64(@rise_ms) / 1000.0, F64(@pulse) * g),
+    (start + 0.03, 0.0),
+  ]
+  Launch { grams: 1000.0, millimeters: 25.0, propellant: 10.0, drag_coefficient: 0.75, pairs }
+}
+
+test "the ground stops a hop, whenever the main pulse comes" {
+  set_time_limit(120s)
+  hop = Hop { spike: 3, pause_us: each(1..=60) * 500, rise_ms: each(5, 20), pulse: 10 }
+  (_, time) = hop.launch().plain_apogee(dt: 1e-6)
+  expect fly(hop.launch().rocket(), 0.75).time.v.is_near(time, 2e-5)
+}
+
+test "a flight that starts with a hop doesn't depend on the length of its steps" (hop: Hop) {
+  set_time_limit(120s)
+
+  // This is as fine as a report goes. Much finer isn't possible for a hop that only grazes the
+  // ground, since its speed there is the square root of a tiny difference in height.
+  hop.launch().expect_same_with_shorter_steps(0.001, parts: 200)
+}
+
+test "a hop that only grazes the ground has the right time to apogee" {
+  launch = Hop { spike: 4, pause_us: 48_418, rise_ms: 2, pulse: 13 }.launch()
+  expect fly(launch.rocket(), 0.75).time.v.is_near(launch.plain_apogee(dt: 1e-7).1, 0.0005)
 }
