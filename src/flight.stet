@@ -17,7 +17,7 @@ pub table FlightError | message: Str {
   intractable         | "the flight is too long or too violent to work out. Check the inputs' units"
 }
 
-const longest_step = 0.01    // s, short enough that a peak can't hide inside a step
+const longest_step = 0.01    // s
 const error_per_step = 1e-7  // m or m/s, or that share of a value that's above 1
 
 // Enough for over five hours of flight. Without a limit, a mistyped input could run for years.
@@ -79,8 +79,9 @@ pub fn fly(rocket: Rocket, drag_coefficient: NonNegative, spare: Size = spare_st
   apogee
 }
 
-// Tries one step. It never passes the segment's end, since the thrust has a corner there. If the
-// step isn't accurate enough, time stands still and the next try is shorter.
+// Tries one step. It never passes the segment's end, since the thrust has a corner there, and it
+// stops early where the rocket turns or lands. So the rocket only moves one way within a step. If
+// the step isn't accurate enough, time stands still and the next try is shorter.
 fn Flight.advance(edit self, segment: Segment) {
   proved require segment.start.time <= @time
 
@@ -94,10 +95,8 @@ fn Flight.advance(edit self, segment: Segment) {
 
   next = @state_at(segment, to)
   error = step_error(next, @rocket.step(@drag_coefficient, @state, segment, @time, to))
-
-  // A step that starts on the pad and ends in a fall has passed over a whole hop.
-  hides_hop = @state.altitude.v == 0.0 and @state.velocity.v == 0.0 and next.velocity.v < 0.0
-  if hides_hop or not (error <= error_per_step) {  // An overflow makes the error NaN.
+  is_accurate = error <= error_per_step  // An overflow makes the error NaN.
+  if not is_accurate or @may_hide_turn(segment, to, next) {
     @step_size = min(@step_size, to - @time) / 2.0
     return
   }
@@ -105,16 +104,55 @@ fn Flight.advance(edit self, segment: Segment) {
   // A step that's twice as long has 32 times the error.
   if error * 32.0 < error_per_step { @step_size = min(@step_size * 2.0, longest_step) }
 
-  if @state.velocity.v > 0.0 and next.velocity.v <= 0.0 {
-    peak = @peak_before(segment, to)
+  if @has_turned_or_landed(next) {
+    @stop_at_turn_or_ground(segment, to)
+  } else {
+    @time = to
+    @state = next
+  }
+}
+
+// A step that ends in the direction that it began in can still have gone the other way for a while.
+// That's possible if the acceleration at its start is enough to turn the rocket in that time.
+fn Flight.may_hide_turn(self, segment: Segment, to: F64, next: State) -> Bool {
+  proved require segment.start.time <= @time <= segment.end.time
+
+  (first, last) = (@state.velocity.v, next.velocity.v)
+  acceleration = @rocket.rates(@drag_coefficient, @state, segment.thrust_at(@time)).velocity.v
+  projected = first + acceleration * (to - @time)
+  if last < 0.0 { first <= 0.0 <= projected } else { last > 0.0 and projected < 0.0 <= first }
+}
+
+fn Flight.has_turned_or_landed(self, later: State) -> Bool {
+  (now, then) = (@state.velocity.v, later.velocity.v)
+  then <= 0.0 < now or now < 0.0 < then or later.altitude.v < 0.0
+}
+
+// Moves on to just after the rocket first turns or lands, given that it does so before `to`.
+fn Flight.stop_at_turn_or_ground(edit self, segment: Segment, to: F64) {
+  proved require segment.start.time <= @time <= to <= segment.end.time
+
+  claim never panics
+  claim @time >= old @time
+
+  var before = @time, after = to
+  for _ in 0..40 {
+    invariant @time <= before <= after <= to
+
+    middle = midpoint(before, after)
+    if @has_turned_or_landed(@state_at(segment, middle)) { after = middle } else { before = middle }
+  }
+
+  if @state.velocity.v > 0.0 {
+    peak = @peak_at(segment, before)
     if not @has_been_above(peak.altitude.v) { @highest = peak }
   }
 
-  @time = to
-  @state = next
-  if next.altitude.v < 0.0 {
+  @state = @state_at(segment, after)
+  @time = after
+  if @state.altitude.v < 0.0 {
     @has_crashed = @has_been_above(rod_length)
-    @state = @landed(segment.thrust_at(to))
+    @state = @landed(segment.thrust_at(after))
   }
 }
 
@@ -145,38 +183,27 @@ fn Flight.state_at(self, segment: Segment, to: F64) -> State {
   @rocket.step(@drag_coefficient, halfway, segment, middle, to)
 }
 
-// Compares two half steps with one whole one. Ending below the ground is an error too, so that
-// steps shorten to meet it.
+// Compares two half steps with one whole one.
 fn step_error(fine: State, coarse: State) -> F64 {
-  disagreement(fine.altitude, coarse.altitude)
-    + disagreement(fine.velocity, coarse.velocity)
-    + max(-fine.altitude.v, 0.0) / 100.0
+  disagreement(fine.altitude, coarse.altitude) + disagreement(fine.velocity, coarse.velocity)
 }
 
 fn disagreement(a: Tracked, b: Tracked) -> F64 {
   (a.v - b.v).abs() / (1.0 + a.v.abs()) + (a.d[0] - b.d[0]).abs() / (1.0 + a.d[0].abs())
 }
 
-// Finds where the velocity falls to zero, given that it does so between now and `to`.
-fn Flight.peak_before(self, segment: Segment, to: F64) -> Apogee {
-  proved require segment.start.time <= @time <= to <= segment.end.time
+// Looks ahead to a time at which the velocity falls to zero.
+fn Flight.peak_at(self, segment: Segment, time: F64) -> Apogee {
+  proved require segment.start.time <= @time <= time <= segment.end.time
 
   claim never panics
 
-  var rising = @time, falling = to
-  for _ in 0..40 {
-    invariant @time <= rising <= falling <= to
-
-    middle = midpoint(rising, falling)
-    if @state_at(segment, middle).velocity.v > 0.0 { rising = middle } else { falling = middle }
-  }
-
   // A change in drag that leaves the rocket with more velocity here delays the peak, by as long as
   // it takes to lose that velocity. The altitude is level, so moving the peak doesn't change it.
-  top = @state_at(segment, rising)
-  acceleration = @rocket.rates(@drag_coefficient, top, segment.thrust_at(rising)).velocity.v
+  top = @state_at(segment, time)
+  acceleration = @rocket.rates(@drag_coefficient, top, segment.thrust_at(time)).velocity.v
   Apogee {
     altitude: top.altitude,
-    time: Tracked { v: rising, d: [-top.velocity.d[0] / acceleration] },
+    time: Tracked { v: time, d: [-top.velocity.d[0] / acceleration] },
   }
 }

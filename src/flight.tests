@@ -246,8 +246,8 @@ fn Launch.expect_plain_apogee(self) {
   expect apogee.time.v.is_near(time, 0.001)
 }
 
-fn Launch.expect_true_slopes(self, nudge: F64 = 0.0001) {
-  (rocket, drag) = (@rocket(), @drag_coefficient)
+fn Launch.expect_true_slopes(self) {
+  (rocket, drag, nudge) = (@rocket(), @drag_coefficient, 0.0001)
   (below, apogee, above) = (fly(rocket, drag - nudge), fly(rocket, drag), fly(rocket, drag + nudge))
   meters = (above.altitude.v - below.altitude.v) / (2.0 * nudge)
   seconds = (above.time.v - below.time.v) / (2.0 * nudge)
@@ -364,11 +364,8 @@ test "a rocket that lands from a hop under full thrust has the right apogee and 
   }
 
   launch.expect_plain_apogee()
-
-  // The ground is only found to within 1e-5 m. That limits the accuracy, and would swamp the effect
-  // of the usual nudge.
-  launch.expect_same_with_shorter_steps(5e-5)
-  launch.expect_true_slopes(nudge: 0.01)
+  launch.expect_same_with_shorter_steps(1e-6)
+  launch.expect_true_slopes()
 }
 
 // A spike lifts a 1 kg rocket for a few hundredths of a second, and the main pulse comes up to
