@@ -409,3 +409,31 @@ test "a hop that only grazes the ground has the right time to apogee" {
   launch = Hop { spike: 4, pause_us: 48_418, rise_ms: 2, pulse: 13 }.launch()
   expect fly(launch.rocket(), 0.75).time.v.is_near(launch.plain_apogee(dt: 1e-7).1, 0.0005)
 }
+
+test "the ground stops a rocket that turns twice within a hundredth of a second" {
+  set_time_limit(120s)
+
+  // After a tiny hop, thrust either starts below the weight and rises, or starts above it and
+  // falls. So the rocket can end that hundredth of a second going the way that it began.
+  (first, last) = each((0.0, 2.5 * g), (1.9 * g, 0.0))
+  start = 0.001 + F64(each(1..=30)) * 0.000_1
+  pairs: List<(F64, F64)> = [
+    (0.0, 2.0 * g),
+    (0.001, 2.0 * g),
+    (0.001_001, 0.0),
+    (start, 0.0),
+    (start + 0.000_001, first),
+    (start + 0.01, last),
+    (start + 0.011, 5.0 * g),
+    (start + 0.02, 0.0),
+  ]
+  launch = Launch {
+    grams: 1000.0,
+    millimeters: 25.0,
+    propellant: 1.0,
+    drag_coefficient: 0.0,
+    pairs,
+  }
+
+  expect fly(launch.rocket(), 0.0).time.v.is_near(launch.plain_apogee(dt: 1e-7).1, 2e-5)
+}
