@@ -1,6 +1,17 @@
 # Notes
 
 ## Open questions
+- **Should a curve that ends above zero thrust be refused?** Here its last point is burnout, so a
+  file that's cut short is read as a smaller motor, with no warning. The first six lines of
+  examples/c6.eng get the README's rocket a 3 s delay, where the whole file gets it 5 s. A RASP file
+  is meant to end at zero, but refusing one that doesn't would also turn away some whole curves.
+- **Should a flight near the speed of sound get a warning?** The drag coefficient is constant, which
+  doesn't suit such a flight. README.md says so, but the report doesn't, and it doesn't show the top
+  speed. A 180 g, 29 mm rocket on 128 Ns goes well past that speed, and is given a delay as usual.
+- **Should `--delays 5 --delays 7` offer both?** Here an option that's given again replaces the
+  first, so only 7 s is considered.
+- **Must a delay fit inside the drag range too?** The spec only asks about its two ends, so only they
+  are flown. With several pulses, a coefficient between them might peak outside both their times.
 - **Who states the tolerance, and in what?** The spec doesn't say. Here it's the flyer, in seconds on
   either side of apogee, and it's 1 s if they don't.
 - **Does the dry mass include the motor's casing?** Here it does: it's all that's left at burnout.
