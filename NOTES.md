@@ -5,19 +5,8 @@
   file that's cut short is read as a smaller motor, with no warning. The first six lines of
   examples/c6.eng get the README's rocket a 3 s delay, where the whole file gets it 5 s. A RASP file
   is meant to end at zero, but refusing one that doesn't would also turn away some whole curves.
-- **Should a flight near the speed of sound get a warning?** The drag coefficient is constant, which
-  doesn't suit such a flight. README.md says so, but the report doesn't, and it doesn't show the top
-  speed. A 180 g, 29 mm rocket on 128 Ns goes well past that speed, and is given a delay as usual.
 - **Should `--delays 5 --delays 7` offer both?** Here an option that's given again replaces the
   first, so only 7 s is considered.
-- **Must a delay fit inside the drag range too?** The spec only asks about its two ends, so only they
-  are flown. With several pulses, a coefficient between them might peak outside both their times.
-- **Who states the tolerance, and in what?** The spec doesn't say. Here it's the flyer, in seconds on
-  either side of apogee, and it's 1 s if they don't.
-- **Does the dry mass include the motor's casing?** Here it does: it's all that's left at burnout.
-- **Where is the launch site?** The spec has no input for it, so it's at sea level on a standard day.
-- **Should a delay qualify if the rocket may have landed by then?** A very low flight can be over
-  within the tolerance. The spec only asks about the tolerance, so it's recommended, with a warning.
 
 ## Rules that must always hold
 1. The delay that I'm told to use is one of those that I supplied.
@@ -28,17 +17,26 @@
 6. Thrust between two points of my curve is never above the larger of them, and never negative.
 7. The apogee, its time and their sensitivities are those of the flight that I described. If that
    flight can't be worked out, I'm told so, and I'm not given a guess.
+8. A report has the speed warning exactly when the rocket climbs faster than 270 m/s at either end
+   of my drag range.
 
 ## Other rules
+- Only the two ends of the drag range have to fit, so only they are flown.
+- The flyer states the tolerance in seconds, and it's 1 by default. Times are judged as they're
+  printed, to the millisecond.
 - If two delays miss by the same amount, the shorter is recommended. A miss that equals the tolerance
   qualifies.
 - The table marks each delay that qualifies with "fits", so it always agrees with the verdict.
-- A recommendation comes with a warning if, at either end of the drag range, a fall from apogee
-  without drag would be over by the time that the charge fires.
+- A delay that may fire after landing is still recommended. It comes with a warning if, at either
+  end of the drag range, a fall from apogee without drag would be over when the charge fires.
+- The speed warning follows the recommendation, or the reason that there's none, and comes before any
+  warning about a low flight. It changes neither the choice nor the exit code. A climb at any moment
+  counts, even before burnout, but a fall doesn't.
 - Delays and the tolerance have at most three decimals, and are from 0 to a billion seconds.
 - A curve's times have to increase, and it needs some thrust. Thrust rises from zero at ignition
   unless there's a point at time 0, and stops at the last point.
 - Burnout is when thrust ends for good, so zeros at the end of a curve don't put it off.
+- The dry mass includes the motor's casing, and the launch is from sea level on a standard day.
 - The pad holds the rocket until thrust exceeds its weight, by a billionth of that weight or more. If
   that never happens, there's no report, and the exit code is 1.
 - Apogee is the highest point of the whole flight, even if it comes before burnout.
