@@ -142,6 +142,43 @@ test "other input that can't be used exits with 2" with scenarios {
   })
 }
 
+const first_points = "0.05 2.0\n0.20 14.0\n0.30 6.0\n0.45 4.5\n"
+
+test "a RASP file that's cut short is refused" with scenarios {
+  with_tool(() => {
+    scenarios.write_file("cut.eng", "; A C6\nC6 18 70 3-5-7 0.011 0.023 Example\n{first_points}")
+    expect run_command("cut.eng {usual}") == CommandResult {
+      exit_code: 2,
+      stderr: "apogee: cut.eng: line 6: the file may be cut short, because a whole curve ends at zero thrust\n",
+    }
+  })
+}
+
+test "readings with no header may end above zero" with scenarios {
+  with_tool(() => {
+    scenarios.write_file("stand.txt", first_points)
+    expect run_command("stand.txt {usual}") == CommandResult {
+      stdout: """
+        The motor gives 3.04 Ns, and burns out at 0.450 s.
+
+        Drag coefficient              0.7            0.9
+        Apogee                     61.7 m         59.1 m
+          per +0.1 of drag         -1.3 m         -1.2 m
+        Time to apogee            3.683 s        3.587 s
+          per +0.1 of drag       -0.050 s       -0.046 s
+        Ideal delay               3.233 s        3.137 s
+
+        3 s delay           0.233 s early  0.137 s early  fits
+        5 s delay            1.767 s late   1.863 s late
+        7 s delay            3.767 s late   3.863 s late
+
+        Use the 3 s delay. It fires within 0.233 s of apogee, and the tolerance is 1 s.
+
+        """,
+    }
+  })
+}
+
 test "a reader that goes away ends the tool with 141" with scenarios {
   with_tool(() => {
     process = start_command("c6.eng {usual}")
