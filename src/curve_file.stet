@@ -25,10 +25,13 @@ const byte_order_mark: [u8] = [0xEF, 0xBB, 0xBF]
 
 // This takes bytes, because the comments in old motor files often aren't UTF-8.
 pub fn parse(contents: [u8]) -> Curve {
+  // The harm to avoid: taking the start of a RASP file for a whole, smaller motor.
+  claim if succeeds and has_header(contents) { result.final_thrust() == 0.0 }
+
   var points = List<Point>(), line_numbers = List<Int>(), may_have_header = true
-  for index, line in (contents.strip_prefix(byte_order_mark) else contents).split('\n').list() {
+  for index, line in lines_of(contents) {
     line_number = index + 1
-    words = line.cut(';').0.words().list()
+    words = words_of(line)
     if words.is_empty() { continue }
 
     if is_header(words) {
@@ -55,6 +58,17 @@ pub fn parse(contents: [u8]) -> Curve {
       :impulse_overflows => BadCurve.impulse_overflows
     }
   }
+}
+
+fn lines_of(contents: [u8]) -> List<[u8]> {
+  (contents.strip_prefix(byte_order_mark) else contents).split('\n').list()
+}
+
+// Leaves out any comment.
+fn words_of(line: [u8]) -> List<[u8]> { line.cut(';').0.words().list() }
+
+pub spec fn has_header(contents: [u8]) -> Bool {
+  any line in lines_of(contents) { is_header(words_of(line)) }
 }
 
 // A header has the motor's name, diameter, length, delays, propellant mass, total mass and maker.

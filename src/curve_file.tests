@@ -72,6 +72,28 @@ test "points that are written out are read back" (steps: List<(u8, u16)>) {
   expect parse(pairs.map(pair => "{pair.0} {pair.1}").join("\n")) == curve_of(pairs)
 }
 
+type Newtons = Int where 0 <= it <= 3
+
+test "a RASP file is read only as far as a zero, wherever it's cut" (thrusts: List<Newtons>) {
+  var contents = "; note\n{header}", pairs = List<(F64, F64)>()
+  for index, thrust in [2] + thrusts + [0] {
+    contents.add("{index + 1} {thrust}")
+    pairs.push((F64(index + 1), F64(thrust)))
+    for rest in ["", "\n", " ; a comm", "\n\n; note\n"] {
+      if thrust == 0 {
+        expect parse(contents + rest) == curve_of(pairs)
+      } else {
+        expect complaint(contents + rest)
+          == "line {index + 3}: the file may be cut short, because a whole curve ends at zero thrust"
+      }
+    }
+
+    expect complaint("{contents}\n{index + 2}")
+      == "line {index + 4}: expected a time in seconds and a thrust in newtons"
+    contents.add("\n")
+  }
+}
+
 test "a damaged file is read or refused, with no panic" (position: u16, new_byte: u8?) {
   var contents = copy "; note\n{header}0.2 14\n0.4 5\n1.8 0\n".bytes
   index = Int(position) % contents.size

@@ -73,6 +73,13 @@ fn read_request(options: Options) -> Request {
       and result.tolerance == options.tolerance
   }
 
+  // A RASP file only leads to a request, and so to a report, if its curve ends at zero thrust.
+  claim if succeeds {
+    any io.Reader.read_all(_, _) returned bytes {
+      if curve_file.has_header(bytes) { result.rocket.curve.final_thrust() == 0.0 }
+    }
+  }
+
   contents = io.reader(options.curve.path()).read_all() catch e {
     fail Failure { outcome: :bad_input, message: "{e}" }
   }

@@ -75,6 +75,10 @@ pub fn Curve.new(points: [Point]) -> Curve {
     }
   }
 
+  claim if succeeds {
+    points.last() is some(last) and result.final_thrust() == last.thrust
+  }
+
   var segments = List<Segment>(), previous = Point { time: 0.0, thrust: 0.0 }
   spec path = from_ignition(points)
   spec added = path.size - points.size
@@ -133,3 +137,6 @@ pub spec fn from_ignition(points: [Point]) -> [Point] {
 
 // In seconds since ignition. An ejection delay counts from here.
 pub fn Curve.burnout(self) -> NonNegative { @segments[@segments.size - 1].end.time }
+
+// The thrust at burnout, which is that of the last point.
+pub spec fn Curve.final_thrust(self) -> F64 { @segments[@segments.size - 1].end.thrust }
