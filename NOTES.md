@@ -1,10 +1,6 @@
 # Notes
 
 ## Open questions
-- **Should a curve that ends above zero thrust be refused?** Here its last point is burnout, so a
-  file that's cut short is read as a smaller motor, with no warning. The first six lines of
-  examples/c6.eng get the README's rocket a 3 s delay, where the whole file gets it 5 s. A RASP file
-  is meant to end at zero, but refusing one that doesn't would also turn away some whole curves.
 - **Should `--delays 5 --delays 7` offer both?** Here an option that's given again replaces the
   first, so only 7 s is considered.
 
@@ -19,6 +15,7 @@
    flight can't be worked out, I'm told so, and I'm not given a guess.
 8. A report has the speed warning exactly when the rocket climbs faster than 270 m/s at either end
    of my drag range.
+9. I'm never given a report for a RASP file whose curve ends above zero thrust.
 
 ## Other rules
 - Only the two ends of the drag range have to fit, so only they are flown.
@@ -35,6 +32,9 @@
 - Delays and the tolerance have at most three decimals, and are from 0 to a billion seconds.
 - A curve's times have to increase, and it needs some thrust. Thrust rises from zero at ignition
   unless there's a point at time 0, and stops at the last point.
+- A RASP file that ends above zero thrust is refused as cut short, with its last point's line number.
+  Any other mistake in the file is named instead. No rocket is flown on it, so it's never said to
+  stay on the pad, or to be too violent to work out.
 - Burnout is when thrust ends for good, so zeros at the end of a curve don't put it off.
 - The dry mass includes the motor's casing, and the launch is from sea level on a standard day.
 - The pad holds the rocket until thrust exceeds its weight, by a billionth of that weight or more. If

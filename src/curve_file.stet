@@ -9,6 +9,7 @@ pub table Problem | message: Str {
   negative        | "a time or a thrust can't be negative"
   out_of_order    | "the time has to be later than the one before it"
   second_header   | "only one motor can be in the file, with its header first"
+  cut_short       | "the file may be cut short, because a whole curve ends at zero thrust"
 }
 
 pub type BadCurve = line(BadLine) | no_impulse | impulse_overflows
@@ -28,16 +29,21 @@ pub fn parse(contents: [u8]) -> Curve {
   // The harm to avoid: taking the start of a RASP file for a whole, smaller motor.
   claim if succeeds and has_header(contents) { result.final_thrust() == 0.0 }
 
-  var points = List<Point>(), line_numbers = List<Int>(), may_have_header = true
-  for index, line in lines_of(contents) {
+  var points = List<Point>(), line_numbers = List<Int>(), is_rasp = false
+  lines = lines_of(contents)
+  for index, line in lines {
+    invariant is_rasp or every done in lines[..index] { not is_header(words_of(done)) }
+
     line_number = index + 1
     words = words_of(line)
     if words.is_empty() { continue }
 
     if is_header(words) {
-      if not may_have_header {
+      if is_rasp or not points.is_empty() {
         fail BadCurve.line(BadLine { line_number, problem: :second_header })
       }
+
+      is_rasp = true
     } else {
       point = parse_point(words) catch problem {
         fail BadCurve.line(BadLine { line_number, problem })
@@ -46,11 +52,9 @@ pub fn parse(contents: [u8]) -> Curve {
       points.push(point)
       line_numbers.push(line_number)
     }
-
-    may_have_header = false
   }
 
-  Curve.new(points) catch e {
+  curve = Curve.new(points) catch e {
     fail match e {
       :out_of_order(index) =>
         BadCurve.line(BadLine { line_number: line_numbers[index], problem: :out_of_order })
@@ -58,6 +62,14 @@ pub fn parse(contents: [u8]) -> Curve {
       :impulse_overflows => BadCurve.impulse_overflows
     }
   }
+
+  // Readings from a test stand have no header, and may stop while there's still thrust.
+  last = points.size - 1
+  if is_rasp and points[last].thrust > 0.0 {
+    fail BadCurve.line(BadLine { line_number: line_numbers[last], problem: :cut_short })
+  }
+
+  curve
 }
 
 fn lines_of(contents: [u8]) -> List<[u8]> {

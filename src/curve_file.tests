@@ -72,6 +72,19 @@ test "points that are written out are read back" (steps: List<(u8, u16)>) {
   expect parse(pairs.map(pair => "{pair.0} {pair.1}").join("\n")) == curve_of(pairs)
 }
 
+test "a RASP file with another mistake is refused for that, even if it's cut short" {
+  (points, message) = each(
+    ("1 5\n1 6", "line 3: the time has to be later than the one before it"),
+    ("0 5", "the curve has no thrust"),
+    ("1e200 1e200", "the curve's total impulse is too large to work out"),
+  )
+  expect complaint("{header}{points}") == message
+}
+
+test "the least thrust at the end of a RASP file counts" {
+  expect complaint("{header}1 5\n2 1e-300").contains("cut short")
+}
+
 type Newtons = Int where 0 <= it <= 3
 
 test "a RASP file is read only as far as a zero, wherever it's cut" (thrusts: List<Newtons>) {
