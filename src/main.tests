@@ -3,8 +3,8 @@ import server/scenarios { CommandResult, run_command, start_command }
 
 const c6: [u8] = embed "../examples/c6.eng"
 
-// An option that's given again replaces its value here.
-const usual = "--dry-mass 70 --diameter 25 --propellant 11 --drag 0.7 0.9 --delays 3,5,7"
+const usual_rocket = "--dry-mass 70 --diameter 25 --propellant 11 --drag 0.7 0.9"
+const usual = "{usual_rocket} --delays 3,5,7"
 
 fn with_tool(scene: fn()) {
   scenarios.run(main, autostart: false, () => {
@@ -66,7 +66,7 @@ test "reports on a flight above 11 km" with scenarios {
 
 test "a delay with decimals is recommended as it was supplied" with scenarios {
   with_tool(() => {
-    result = run_command("c6.eng {usual} --delays 3.25,5.4,7.125 --tolerance 0.35")
+    result = run_command("c6.eng {usual_rocket} --delays 3.25,5.4,7.125 --tolerance 0.35")
     expect result.exit_code == 0
     expect result.stdout.lines().last()
       == "Use the 5.4 s delay. It fires within 0.317 s of apogee, and the tolerance is 0.35 s."
@@ -75,11 +75,28 @@ test "a delay with decimals is recommended as it was supplied" with scenarios {
 
 test "the ends of each option's range are accepted" with scenarios {
   with_tool(() => {
-    result = run_command("c6.eng {usual} --drag 0 0 --delays 1000000000,0 --tolerance 1000000000")
+    result =
+      run_command("c6.eng {usual_rocket} --drag 0 0 --delays 1000000000,0 --tolerance 1000000000")
     expect result.exit_code == 0 and result.stdout.contains("\nUse the 0 s delay.")
 
-    exact = run_command("c6.eng {usual} --drag 0.7 0.7 --delays 5.716,5.717 --tolerance 0")
+    exact = run_command("c6.eng {usual_rocket} --drag 0.7 0.7 --delays 5.716,5.717 --tolerance 0")
     expect exact.exit_code == 0 and exact.stdout.contains("\nUse the 5.717 s delay.")
+  })
+}
+
+test "each --delays adds to the others" with scenarios {
+  with_tool(() => {
+    result = run_command("c6.eng {usual_rocket} --delays 5 --delays 7")
+    expect result.exit_code == 0 and result.stdout.contains("\nUse the 5 s delay.")
+    expect run_command("c6.eng --delays 7,5 {usual_rocket} --delays 7 --delays 3")
+      == run_command("c6.eng {usual}")
+  })
+}
+
+test "for any other option that's given twice, the last counts" with scenarios {
+  earlier = "--dry-mass 9 --diameter 9 --propellant 9 --drag 0.1 0.2 --tolerance 9"
+  with_tool(() => {
+    expect run_command("c6.eng {earlier} {usual} --tolerance 1") == run_command("c6.eng {usual}")
   })
 }
 
@@ -125,6 +142,20 @@ test "a wrong option is named" with scenarios {
   with_tool(() => {
     expect run_command("c6.eng {usual} {mistake.options}")
       == CommandResult { exit_code: 2, stderr: "apogee: {mistake.message} (see --help)\n" }
+  })
+}
+
+test "a bad list of delays is refused, even if a good one follows" with scenarios {
+  with_tool(() => {
+    expect run_command("c6.eng --delays 3,,7 {usual}")
+      == CommandResult { exit_code: 2, stderr: "apogee: {bad_delays} (see --help)\n" }
+  })
+}
+
+test "at least one --delays is needed" with scenarios {
+  with_tool(() => {
+    expect run_command("c6.eng {usual_rocket}")
+      == CommandResult { exit_code: 2, stderr: "apogee: --delays is needed (see --help)\n" }
   })
 }
 
