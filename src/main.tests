@@ -93,6 +93,23 @@ test "each --delays adds to the others" with scenarios {
   })
 }
 
+type WholeDelay = Int where 0 <= it <= 9
+type WholeDelays = List<WholeDelay> where 1 <= it.size <= 3
+type Split = List<WholeDelays> where 1 <= it.size <= 4
+
+test "every delay is considered, however they're split among options" (split: Split)
+    with scenarios {
+  lists = split.map(delays => delays.map(seconds => "{seconds}").join(","))
+  with_tool(() => {
+    result = run_command("c6.eng {usual_rocket} --delays {lists.join(" --delays ")}")
+    expect result == run_command("c6.eng {usual_rocket} --delays {lists.join(",")}")
+    for seconds in 0..=9 {
+      expect result.stdout.contains("\n{seconds} s delay")
+        == split.any(delays => delays.has(seconds))
+    }
+  })
+}
+
 test "for any other option that's given twice, the last counts" with scenarios {
   earlier = "--dry-mass 9 --diameter 9 --propellant 9 --drag 0.1 0.2 --tolerance 9"
   with_tool(() => {
@@ -145,9 +162,11 @@ test "a wrong option is named" with scenarios {
   })
 }
 
-test "a bad list of delays is refused, even if a good one follows" with scenarios {
+test "a bad list of delays is refused, wherever it comes" with scenarios {
+  var lists: List<Text> = ["3", "5,7", "9"]
+  lists[each(0..3)] = each("3,,7", "", "x", "-5", "5.0004", "1000000000.001")
   with_tool(() => {
-    expect run_command("c6.eng --delays 3,,7 {usual}")
+    expect run_command("c6.eng {usual_rocket} --delays={lists.join(" --delays=")}")
       == CommandResult { exit_code: 2, stderr: "apogee: {bad_delays} (see --help)\n" }
   })
 }
