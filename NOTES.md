@@ -1,8 +1,7 @@
 # Notes
 
 ## Open questions
-- **Should `--delays 5 --delays 7` offer both?** Here an option that's given again replaces the
-  first, so only 7 s is considered.
+None.
 
 ## Rules that must always hold
 1. The delay that I'm told to use is one of those that I supplied.
@@ -16,6 +15,7 @@
 8. A report has the speed warning exactly when the rocket climbs faster than 270 m/s at either end
    of my drag range.
 9. I'm never given a report for a RASP file whose curve ends above zero thrust.
+10. Every delay that I supply is considered, however I split them among `--delays` options.
 
 ## Other rules
 - Only the two ends of the drag range have to fit, so only they are flown.
@@ -29,6 +29,8 @@
 - The speed warning follows the recommendation, or the reason that there's none, and comes before any
   warning about a low flight. It changes neither the choice nor the exit code. A climb at any moment
   counts, even before burnout, but a fall doesn't.
+- A bad list of delays is refused wherever it comes. For any other option that's given twice, the
+  last counts.
 - Delays and the tolerance have at most three decimals, and are from 0 to a billion seconds.
 - A curve's times have to increase, and it needs some thrust. Thrust rises from zero at ignition
   unless there's a point at time 0, and stops at the last point.

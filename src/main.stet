@@ -21,7 +21,7 @@ data Options {
   diameter: Positive,  // of the body, where it's widest
   propellant: Positive,  // the mass that burns
   drag: (NonNegative, NonNegative),  // the range of the drag coefficient
-  delays: DelayList,  // the delays that the motor can have, such as 3,5,7
+  delays: DelayLists,  // the delays that the motor can have, such as 3,5,7
   tolerance: Span = 1,  // how far from apogee the charge may fire
 } where drag.0 <= drag.1, "--drag takes the lower coefficient first"
 
@@ -33,6 +33,21 @@ Options is cli.Cli {
   drag as "--drag LOW HIGH",
   delays as "--delays SECONDS",
   tolerance as "--tolerance SECONDS"
+}
+
+// There's one for each use of `--delays`.
+type DelayLists = List<DelayList> where it.size > 0
+
+fn all_delays(lists: DelayLists) -> Delays {
+  claim every list in lists {
+    every offered in list.delays { result.has(offered) }
+  }
+
+  claim every offered in result {
+    any list in lists { list.delays.has(offered) }
+  }
+
+  lists.flat_map(list => list.delays)
 }
 
 data DelayList { delays: Delays }
@@ -69,7 +84,7 @@ fn read_request(options: Options) -> Request {
       and result.rocket.diameter == options.diameter
       and result.rocket.propellant == options.propellant
       and (result.drag.low, result.drag.high) == options.drag
-      and result.delays == options.delays.delays
+      and result.delays == all_delays(options.delays)
       and result.tolerance == options.tolerance
   }
 
@@ -96,7 +111,7 @@ fn read_request(options: Options) -> Request {
       curve,
     },
     drag: DragRange { low: options.drag.0, high: options.drag.1 },
-    delays: options.delays.delays,
+    delays: all_delays(options.delays),
     tolerance: options.tolerance,
   }
 }
@@ -116,7 +131,7 @@ fn run(options: Options) -> Outcome {
   // The harm to avoid: being told to use a delay that wasn't supplied, or that doesn't fit.
   claim if succeeds and result == :recommended {
     io.printed() is some(output) and any plan.make(_) returned planned {
-      any offered in options.delays.delays {
+      any offered in all_delays(options.delays) {
         output.contains("\nUse the {report.digits(offered)} s delay.".bytes)
           and delay.fits(offered, planned.coasts, options.tolerance)
       }
