@@ -18,6 +18,12 @@ test "reads a file that was saved on Windows" {
   expect parse(contents) == curve_of([(0.2, 14.0), (1.8, 0.0)])
 }
 
+test "line ends can be mixed" {
+  contents =
+    "; A C6\rC6 18 70 3-5-7 0.011 0.023 Example\r\n0.05 2.0\n\r0.20 14.0 ; the peak\r0.30 6.0\r\n"
+  expect complaint(contents).starts_with("line 6: the file may be cut short")
+}
+
 test "a line that isn't a point is refused, even where a header could be" {
   line = each("0.1", "0.1 x", "0,1 5", "0.1 5 6", "0.1 nan", "0.1 1e999", "1 5 2 5 3 5 4 0")
   expect complaint("{line}\n9 1\n") == "line 1: expected a time in seconds and a thrust in newtons"

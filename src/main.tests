@@ -204,6 +204,13 @@ test "a RASP file that's cut short is refused" with scenarios {
   })
 }
 
+test "a file with old Mac line ends gives the usual report" with scenarios {
+  with_tool(() => {
+    scenarios.write_file("mac.eng", c6.replace("\n", "\r"))
+    expect run_command("mac.eng {usual}") == run_command("c6.eng {usual}")
+  })
+}
+
 test "readings with no header may end above zero" with scenarios {
   with_tool(() => {
     scenarios.write_file("stand.txt", first_points)
