@@ -24,6 +24,34 @@ test "line ends can be mixed" {
   expect complaint(contents).starts_with("line 6: the file may be cut short")
 }
 
+table LineEnd | text: Str {
+  lf          | "\n"
+  cr_lf       | "\r\n"
+  cr          | "\r"
+}
+
+data Line { has_point: Bool, has_comment: Bool, end: LineEnd }
+
+test "each kind of line end ends a comment, and counts as one line" (lines: List<Line>) {
+  var contents = "0 1\n", pairs: List<(F64, F64)> = [(0.0, 1.0)]
+  for index, line in lines {
+    if line.has_point {
+      contents.add("{index + 1} 5")
+      pairs.push((F64(index + 1), 5.0))
+    }
+
+    if line.has_comment { contents.add("; note") }
+
+    // An empty line needs a space here, or its LF would make a CR LF with the line before it.
+    if contents.ends_with("\r") and line.end == :lf { contents.add(" ") }
+    contents.add(line.end.text)
+  }
+
+  expect parse("{contents}1e9 0") == curve_of(pairs + [(1e9, 0.0)])
+  expect complaint("{contents}x")
+    == "line {lines.size + 2}: expected a time in seconds and a thrust in newtons"
+}
+
 test "a line that isn't a point is refused, even where a header could be" {
   line = each("0.1", "0.1 x", "0,1 5", "0.1 5 6", "0.1 nan", "0.1 1e999", "1 5 2 5 3 5 4 0")
   expect complaint("{line}\n9 1\n") == "line 1: expected a time in seconds and a thrust in newtons"
