@@ -32,6 +32,8 @@ None.
 - A bad list of delays is refused wherever it comes. For any other option that's given twice, the
   last counts.
 - Delays and the tolerance have at most three decimals, and are from 0 to a billion seconds.
+- A line of the curve's file ends at LF, at CR LF or at a lone CR, in any mix. Each ends a comment,
+  and counts as one line in messages.
 - A curve's times have to increase, and it needs some thrust. Thrust rises from zero at ignition
   unless there's a point at time 0, and stops at the last point.
 - A RASP file that ends above zero thrust is refused as cut short, with its last point's line number.

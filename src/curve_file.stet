@@ -72,8 +72,10 @@ pub fn parse(contents: [u8]) -> Curve {
   curve
 }
 
+// A line ends at LF, at CR LF or at a lone CR.
 fn lines_of(contents: [u8]) -> List<[u8]> {
-  (contents.strip_prefix(byte_order_mark) else contents).split('\n').list()
+  text = contents.strip_prefix(byte_order_mark) else contents
+  text.lines().flat_map(line => line.split('\r').list())
 }
 
 // Leaves out any comment.
