@@ -12,6 +12,9 @@ fn Apogee.is_finite(self) -> Bool {
     and @time.d[0].is_finite()
 }
 
+// The top speed is in meters per second, and is that of the fastest climb. A fall doesn't count.
+pub data Ascent { apogee: Apogee, top_speed: F64 }
+
 pub table FlightError | message: Str {
   stays_on_pad        | "the rocket stays on the pad, because the thrust never exceeds its weight"
   intractable         | "the flight is too long or too violent to work out. Check the inputs' units"
@@ -40,6 +43,7 @@ type Flight {
   step_size: F64 = longest_step,
   steps_left: Int,
   highest: Apogee? = none,
+  top_speed: F64 = 0.0,
   has_crashed: Bool = false,
 }
   claim @state.mass.v >= @rocket.dry_mass
@@ -47,10 +51,10 @@ type Flight {
 
 // A weak or interrupted burn can have its apogee before burnout, or have several peaks, so this
 // follows the whole burn and returns the highest.
-pub fn fly(rocket: Rocket, drag_coefficient: NonNegative, spare: Size = spare_steps) -> Apogee {
+pub fn fly(rocket: Rocket, drag_coefficient: NonNegative, spare: Size = spare_steps) -> Ascent {
   claim terminates
   claim never panics
-  claim if succeeds { result.is_finite() }
+  claim if succeeds { result.apogee.is_finite() }
 
   segments = rocket.curve.segments
   var flight = Flight {
@@ -76,7 +80,7 @@ pub fn fly(rocket: Rocket, drag_coefficient: NonNegative, spare: Size = spare_st
 
   apogee = flight.highest else fail FlightError.stays_on_pad
   if not apogee.is_finite() { fail FlightError.intractable }
-  apogee
+  Ascent { apogee, top_speed: flight.top_speed }
 }
 
 // Tries one step. It never passes the segment's end, since the thrust has a corner there, and it
@@ -107,9 +111,48 @@ fn Flight.advance(edit self, segment: Segment) {
   if @has_turned_or_landed(next) {
     @stop_at_turn_or_ground(segment, to)
   } else {
-    @time = to
-    @state = next
+    @move_to(segment, to, next)
   }
+}
+
+// Takes a step that has been worked out.
+fn Flight.move_to(edit self, segment: Segment, to: F64, next: State) {
+  proved require segment.start.time <= @time <= to <= segment.end.time
+  proved require next.mass.v >= @rocket.dry_mass
+
+  claim never panics
+  claim @time == to
+
+  @top_speed = max(@top_speed, @top_speed_until(segment, to, next))
+  @time = to
+  @state = next
+}
+
+// The speed peaks partway through a step if the acceleration falls through zero. That peak is read
+// from the cubic that has the right velocity and acceleration at both ends, which is about as
+// accurate as the step itself, and far cheaper than a search.
+fn Flight.top_speed_until(self, segment: Segment, to: F64, next: State) -> F64 {
+  proved require segment.start.time <= @time <= to <= segment.end.time
+  proved require next.mass.v >= @rocket.dry_mass
+
+  claim never panics
+
+  (first, last) = (@state.velocity.v, next.velocity.v)
+  gaining = @acceleration(@state, segment.thrust_at(@time))
+  if gaining <= 0.0 { return last }
+  losing = -@acceleration(next, segment.thrust_at(to))
+  if losing <= 0.0 { return last }
+
+  share = gaining / (gaining + losing)
+  rest = 1.0 - share
+  blend = first + (last - first) * share * share * (3.0 - 2.0 * share)
+  max(last, blend + (to - @time) * share * rest * (gaining * rest + losing * share))
+}
+
+fn Flight.acceleration(self, state: State, thrust: F64) -> F64 {
+  proved require state.mass.v >= @rocket.dry_mass
+
+  @rocket.rates(@drag_coefficient, state, thrust).velocity.v
 }
 
 // A step that ends in the direction that it began in can still have gone the other way for a while.
@@ -118,7 +161,7 @@ fn Flight.may_hide_turn(self, segment: Segment, to: F64, next: State) -> Bool {
   proved require segment.start.time <= @time <= segment.end.time
 
   (first, last) = (@state.velocity.v, next.velocity.v)
-  acceleration = @rocket.rates(@drag_coefficient, @state, segment.thrust_at(@time)).velocity.v
+  acceleration = @acceleration(@state, segment.thrust_at(@time))
   projected = first + acceleration * (to - @time)
   if last < 0.0 { first <= 0.0 <= projected } else { last > 0.0 and projected < 0.0 <= first }
 }
@@ -148,8 +191,7 @@ fn Flight.stop_at_turn_or_ground(edit self, segment: Segment, to: F64) {
     if not @has_been_above(peak.altitude.v) { @highest = peak }
   }
 
-  @state = @state_at(segment, after)
-  @time = after
+  @move_to(segment, after, @state_at(segment, after))
   if @state.altitude.v < 0.0 {
     @has_crashed = @has_been_above(rod_length)
     @state = @landed(segment.thrust_at(after))
@@ -162,7 +204,7 @@ fn Flight.landed(self, thrust: F64) -> State {
   claim result.mass.v >= @rocket.dry_mass
 
   at_rest = State { ..@state, altitude: Tracked(0.0), velocity: Tracked(0.0) }
-  acceleration = @rocket.rates(@drag_coefficient, at_rest, thrust).velocity.v
+  acceleration = @acceleration(at_rest, thrust)
   later_by = if @state.velocity.v < 0.0 { -@state.altitude.d[0] / @state.velocity.v } else { 0.0 }
   State { ..at_rest, velocity: Tracked { v: 0.0, d: [-acceleration * later_by] } }
 }
@@ -201,7 +243,7 @@ fn Flight.peak_at(self, segment: Segment, time: F64) -> Apogee {
   // A change in drag that leaves the rocket with more velocity here delays the peak, by as long as
   // it takes to lose that velocity. The altitude is level, so moving the peak doesn't change it.
   top = @state_at(segment, time)
-  acceleration = @rocket.rates(@drag_coefficient, top, segment.thrust_at(time)).velocity.v
+  acceleration = @acceleration(top, segment.thrust_at(time))
   Apogee {
     altitude: top.altitude,
     time: Tracked { v: time, d: [-top.velocity.d[0] / acceleration] },

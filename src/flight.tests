@@ -9,7 +9,7 @@ fn rocket_of(dry_mass: F64, diameter: F64, propellant: F64, pairs: [(F64, F64)])
 
 test "with no drag, the flight follows the rocket equation" {
   // Half of the mass burns in 2 s, at an exhaust speed of 800 m/s.
-  apogee = fly(rocket_of(50.0, 25.0, 50.0, [(0.0, 20.0), (2.0, 20.0)]), 0.0)
+  apogee = fly(rocket_of(50.0, 25.0, 50.0, [(0.0, 20.0), (2.0, 20.0)]), 0.0).apogee
   speed = 800.0 * F64(2.0).ln() - g * 2.0
   height = 800.0 * 2.0 * (1.0 - F64(2.0).ln()) - g * 2.0
   expect apogee.time.v.is_near(2.0 + speed / g, 1e-6)
@@ -19,7 +19,7 @@ test "with no drag, the flight follows the rocket equation" {
 test "a low flight with drag matches the closed form for constant mass and air" {
   // The second is a saucer so light that steps of the usual length would be unstable.
   (grams, millimeters, newtons) = each((100.0, 60.0, 10.0), (2.0, 300.0, 30.0))
-  apogee = fly(rocket_of(grams, millimeters, 1e-9, [(0.0, newtons), (0.2, newtons)]), 1.0)
+  apogee = fly(rocket_of(grams, millimeters, 1e-9, [(0.0, newtons), (0.2, newtons)]), 1.0).apogee
 
   (mass, k) = (grams / 1000.0, 1.225 * pi * (millimeters / 2000.0).powi(2) / 2.0)
   top_speed = ((newtons - mass * g) / k).sqrt()
@@ -41,7 +41,7 @@ test "a rocket leaves the pad if its thrust exceeds its weight, however briefly"
     expect fly(rocket, 0.0) fails :stays_on_pad
   } else {
     // The net force falls in a straight line, so the climb lasts twice as long as it's upward.
-    expect fly(rocket, 0.0).time.v.is_near(2.0 * burn * (1.0 - 1.0 / share), 1e-7)
+    expect fly(rocket, 0.0).apogee.time.v.is_near(2.0 * burn * (1.0 - 1.0 / share), 1e-7)
   }
 }
 
@@ -65,9 +65,9 @@ test "rounding never lifts a rocket whose thrust equals its weight" {
 
 test "a hop on the igniter's spike doesn't end the flight" {
   burn = [(1.0, 0.0), (1.1, 60.0), (2.0, 0.0)]
-  smooth = fly(rocket_of(500.0, 40.0, 1e-9, burn), 0.75)
+  smooth = fly(rocket_of(500.0, 40.0, 1e-9, burn), 0.75).apogee
   hopping =
-    fly(rocket_of(500.0, 40.0, 1e-9, [(0.02, 20.0), (0.04, 0.0)].list() + burn.list()), 0.75)
+    fly(rocket_of(500.0, 40.0, 1e-9, [(0.02, 20.0), (0.04, 0.0)].list() + burn.list()), 0.75).apogee
   expect hopping.altitude.v.is_near(smooth.altitude.v, 1e-4)
   expect hopping.time.v.is_near(smooth.time.v, 1e-5)
 }
@@ -81,7 +81,7 @@ fn two_pulses(second_at: F64, second_thrust: F64) -> Apogee {
     (second_at + 0.5, second_thrust),
     (second_at + 1.0, 0.0),
   ]
-  fly(rocket_of(100.0, 25.0, 1e-9, pairs), 0.75)
+  fly(rocket_of(100.0, 25.0, 1e-9, pairs), 0.75).apogee
 }
 
 test "apogee is the highest of several peaks" {
@@ -98,18 +98,18 @@ test "a rocket can lift off again after a hop of 0.99 m, but not after one of 1.
   (newtons, height, lifts_off) = each((4.922, 0.99, true), (4.966, 1.01, false))
   hop: List<(F64, F64)> = [(0.0, newtons), (0.1, newtons), (0.1001, 0.0)]
   burn: List<(F64, F64)> = [(2.0, 0.0), (2.5, 10.0), (3.0, 0.0)]
-  hop_alone = fly(rocket_of(100.0, 25.0, 1e-9, hop), 0.0)
+  hop_alone = fly(rocket_of(100.0, 25.0, 1e-9, hop), 0.0).apogee
   expect hop_alone.altitude.v.is_near(height, 0.001)
 
-  expected = if lifts_off { fly(rocket_of(100.0, 25.0, 1e-9, burn), 0.0) } else { hop_alone }
-  apogee = fly(rocket_of(100.0, 25.0, 1e-9, hop + burn), 0.0)
+  expected = if lifts_off { fly(rocket_of(100.0, 25.0, 1e-9, burn), 0.0).apogee } else { hop_alone }
+  apogee = fly(rocket_of(100.0, 25.0, 1e-9, hop + burn), 0.0).apogee
   expect apogee.altitude.v.is_near(expected.altitude.v, 1e-4)
   expect apogee.time.v.is_near(expected.time.v, 1e-5)
 }
 
 test "a rocket that lands from a hop as its motor comes up to thrust starts again from rest" {
   pairs = [(0.013, 239.1), (0.052, 0.0), (0.185, 0.0), (0.209, 2208.0), (0.8, 2208.0), (0.9, 0.0)]
-  apogee = fly(rocket_of(5000.0, 25.0, 1000.0, pairs), 0.75)
+  apogee = fly(rocket_of(5000.0, 25.0, 1000.0, pairs), 0.75).apogee
 
   // These are from a separate integrator, with steps of a microsecond.
   expect apogee.altitude.v.is_near(3028.901, 0.01)
@@ -118,7 +118,7 @@ test "a rocket that lands from a hop as its motor comes up to thrust starts agai
 
 test "a rocket has crashed even if thrust would have stopped its fall just below the ground" {
   pairs = [(0.05, 1200.0), (0.06, 0.0), (1.1853, 0.0), (1.1953, 5000.0), (1.4853, 0.0)]
-  expect fly(rocket_of(5000.0, 25.0, 1000.0, pairs), 0.75).altitude.v.is_near(1.636, 0.001)
+  expect fly(rocket_of(5000.0, 25.0, 1000.0, pairs), 0.75).apogee.altitude.v.is_near(1.636, 0.001)
 }
 
 test "a flight that can't be worked out is refused" {
@@ -201,8 +201,8 @@ fn plain_density(altitude: F64) -> F64 {
 }
 
 // A plain model that shares no code with `fly`. It takes tiny Euler steps, and returns the highest
-// altitude and its time.
-fn Launch.plain_apogee(self, dt: F64 = 0.0001) -> (F64, F64) {
+// altitude, its time and the fastest climb.
+fn Launch.plain_ascent(self, dt: F64 = 0.0001) -> (F64, F64, F64) {
   area = pi * (@millimeters / 2000.0).powi(2)
   var impulse = 0.0
   for index in 1..@pairs.size {
@@ -211,6 +211,7 @@ fn Launch.plain_apogee(self, dt: F64 = 0.0001) -> (F64, F64) {
   }
 
   var altitude = 0.0, velocity = 0.0, delivered = 0.0, best = (0.0, 0.0), tick = 0, next = 1
+  var top_speed = 0.0
   while next < @pairs.size or velocity > 0.0 {
     time = (F64(tick) + 0.5) * dt
     while next < @pairs.size and @pairs[next].0 < time { next += 1 }
@@ -228,6 +229,7 @@ fn Launch.plain_apogee(self, dt: F64 = 0.0001) -> (F64, F64) {
     altitude += velocity * dt
     delivered += thrust * dt
     tick += 1
+    if velocity > top_speed { top_speed = velocity }
     if altitude > best.0 { best = (altitude, F64(tick) * dt) }
     if altitude < 0.0 {
       if best.0 > 1.0 { break }
@@ -236,19 +238,21 @@ fn Launch.plain_apogee(self, dt: F64 = 0.0001) -> (F64, F64) {
     }
   }
 
-  best
+  (best.0, best.1, top_speed)
 }
 
-fn Launch.expect_plain_apogee(self) {
-  apogee = fly(@rocket(), @drag_coefficient)
-  (altitude, time) = @plain_apogee()
+fn Launch.expect_plain_ascent(self) {
+  Ascent { apogee, top_speed } = fly(@rocket(), @drag_coefficient)
+  (altitude, time, speed) = @plain_ascent()
   expect apogee.altitude.v.is_near(altitude, altitude * 0.0005)
   expect apogee.time.v.is_near(time, 0.001)
+  expect top_speed.is_near(speed, speed * 0.0005)
 }
 
 fn Launch.expect_true_slopes(self) {
   (rocket, drag, nudge) = (@rocket(), @drag_coefficient, 0.0001)
-  (below, apogee, above) = (fly(rocket, drag - nudge), fly(rocket, drag), fly(rocket, drag + nudge))
+  (below, apogee, above) =
+    (fly(rocket, drag - nudge).apogee, fly(rocket, drag).apogee, fly(rocket, drag + nudge).apogee)
   meters = (above.altitude.v - below.altitude.v) / (2.0 * nudge)
   seconds = (above.time.v - below.time.v) / (2.0 * nudge)
   expect apogee.altitude.d[0].is_near(meters, 0.01 + meters.abs() * 0.001)
@@ -257,7 +261,7 @@ fn Launch.expect_true_slopes(self) {
 
 test "matches a plain model" (sample: Sample) {
   set_time_limit(120s)
-  sample.launch().expect_plain_apogee()
+  sample.launch().expect_plain_ascent()
 }
 
 test "the sensitivities match what a small change in drag does" (sample: Sample) {
@@ -271,8 +275,8 @@ test "a flight above 11 km has the right apogee and sensitivities" {
   (drag_coefficient, lowest) = each((0.4, 11_000.0), (0.3, 14_000.0), (0.2, 23_000.0))
   pairs: List<(F64, F64)> = [(0.0, 0.0), (0.1, 2200.0), (4.0, 1800.0), (4.5, 0.0)]
   launch = Launch { grams: 3000.0, millimeters: 75.0, propellant: 4000.0, drag_coefficient, pairs }
-  expect fly(launch.rocket(), drag_coefficient).altitude.v > lowest
-  launch.expect_plain_apogee()
+  expect fly(launch.rocket(), drag_coefficient).apogee.altitude.v > lowest
+  launch.expect_plain_ascent()
   launch.expect_true_slopes()
 }
 
@@ -298,7 +302,7 @@ test "a burn in two pulses has the right apogee and sensitivities" {
     pairs,
   }
 
-  launch.expect_plain_apogee()
+  launch.expect_plain_ascent()
   launch.expect_true_slopes()
 }
 
@@ -329,8 +333,8 @@ fn abrupt_launches() -> List<Launch> {
 // A step never passes a point of the curve, so more points force shorter steps. This is far more
 // exact than the plain model, but only shows errors that come from the length of a step.
 fn Launch.expect_same_with_shorter_steps(self, within: F64, parts: Int = 5000) {
-  apogee = fly(@rocket(), @drag_coefficient)
-  exact = fly(Launch { ..self, pairs: retraced(@pairs, parts) }.rocket(), @drag_coefficient)
+  apogee = fly(@rocket(), @drag_coefficient).apogee
+  exact = fly(Launch { ..self, pairs: retraced(@pairs, parts) }.rocket(), @drag_coefficient).apogee
   for (found, expected) in [(apogee.altitude, exact.altitude), (apogee.time, exact.time)] {
     expect found.v.is_near(expected.v, within)
     expect found.d[0].is_near(expected.d[0], within)
@@ -363,7 +367,7 @@ test "a rocket that lands from a hop under full thrust has the right apogee and 
     pairs,
   }
 
-  launch.expect_plain_apogee()
+  launch.expect_plain_ascent()
   launch.expect_same_with_shorter_steps(1e-6)
   launch.expect_true_slopes()
 }
@@ -393,8 +397,8 @@ fn Hop.launch(self) -> Launch {
 test "the ground stops a hop, whenever the main pulse comes" {
   set_time_limit(120s)
   hop = Hop { spike: 3, pause_us: each(1..=60) * 500, rise_ms: each(5, 20), pulse: 10 }
-  (_, time) = hop.launch().plain_apogee(dt: 1e-6)
-  expect fly(hop.launch().rocket(), 0.75).time.v.is_near(time, 2e-5)
+  (_, time, _) = hop.launch().plain_ascent(dt: 1e-6)
+  expect fly(hop.launch().rocket(), 0.75).apogee.time.v.is_near(time, 2e-5)
 }
 
 test "a flight that starts with a hop doesn't depend on the length of its steps" (hop: Hop) {
@@ -407,7 +411,7 @@ test "a flight that starts with a hop doesn't depend on the length of its steps"
 
 test "a hop that only grazes the ground has the right time to apogee" {
   launch = Hop { spike: 4, pause_us: 48_418, rise_ms: 2, pulse: 13 }.launch()
-  expect fly(launch.rocket(), 0.75).time.v.is_near(launch.plain_apogee(dt: 1e-7).1, 0.0005)
+  expect fly(launch.rocket(), 0.75).apogee.time.v.is_near(launch.plain_ascent(dt: 1e-7).1, 0.0005)
 }
 
 test "the ground stops a rocket that turns twice within a hundredth of a second" {
@@ -435,5 +439,49 @@ test "the ground stops a rocket that turns twice within a hundredth of a second"
     pairs,
   }
 
-  expect fly(launch.rocket(), 0.0).time.v.is_near(launch.plain_apogee(dt: 1e-7).1, 2e-5)
+  expect fly(launch.rocket(), 0.0).apogee.time.v.is_near(launch.plain_ascent(dt: 1e-7).1, 2e-5)
+}
+
+// Returns the top speed of a 1 kg rocket with no drag, whose mass hardly changes.
+fn top_speed_on(pairs: [(F64, F64)]) -> F64 {
+  fly(rocket_of(1000.0, 25.0, 1e-9, pairs), 0.0).top_speed
+}
+
+test "the top speed is at burnout if the thrust stops all at once" {
+  expect top_speed_on([(0.0, 100.0), (3.0, 100.0)]).is_near(3.0 * (100.0 - g), 1e-6)
+}
+
+test "the top speed is where thrust falls to the weight, wherever that is within a step" {
+  (newtons, tail) = (each(11.0, 20.0, 300.0), each(0.004, 0.01, 0.017, 0.123, 2.0))
+  gained_in_tail = (newtons - g) / 2.0 * tail * (1.0 - g / newtons)
+  expect top_speed_on([(0.0, newtons), (1.0, newtons), (1.0 + tail, 0.0)])
+    .is_near(newtons - g + gained_in_tail, 1e-6)
+}
+
+test "a fall doesn't count toward the top speed, but a climb after apogee does" {
+  // It peaks at 40 s and 3.9 km, and is falling at 245 m/s by 65 s.
+  slow_climb: List<(F64, F64)> = [(0.0, 2.0 * g), (20.0, 2.0 * g), (20.000_001, 0.0)]
+  expect top_speed_on(slow_climb + [(65.0, 0.0), (65.1, 1e-9)]).is_near(20.0 * g, 1e-4)
+
+  // This pulse turns that fall into a climb at 216 m/s, which ends below the first peak.
+  pulse: List<(F64, F64)> = [(65.0, 0.0), (65.000_001, 48.0 * g), (66.000_001, 48.0 * g)]
+  ascent = fly(rocket_of(1000.0, 25.0, 1e-9, slow_climb + pulse), 0.0)
+  expect ascent.apogee.time.v.is_near(40.0, 1e-4) and ascent.top_speed.is_near(22.0 * g, 1e-3)
+}
+
+// A rocket that gets near the speed of sound, and whose thrust then dies away.
+data Dash { grams: Grams, millimeters: Millimeters, loading: Boost, tail_ms: Tail }
+
+type Boost = Int where 30 <= it <= 300  // thrust, in multiples of the dry weight
+type Tail = Int where 1 <= it <= 500
+
+test "the top speed doesn't depend on the length of the steps" (dash: Dash) {
+  set_time_limit(120s)
+  (grams, loading) = (F64(dash.grams), F64(dash.loading))
+  (newtons, burn) = (loading * grams / 1000.0 * g, 30.0 / loading)
+  pairs = [(0.0, newtons), (burn, newtons), (burn + F64(dash.tail_ms) / 1000.0, 0.0)]
+  speeds = [pairs.list(), retraced(pairs, 2000)].map(
+    traced => fly(rocket_of(grams, F64(dash.millimeters), grams / 4.0, traced), 0.5).top_speed
+  )
+  expect speeds[0].is_near(speeds[1], 0.001)
 }

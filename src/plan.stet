@@ -1,7 +1,7 @@
 // Flies the rocket at both ends of its drag range, and chooses a delay for those two flights.
 import ./air { gravity }
 import ./delay { Advice, Coasts, Delays, Seconds, Span, Time, fits }
-import ./flight { Apogee, FlightError, fly }
+import ./flight { Apogee, Ascent, FlightError, fly }
 import ./motion { Rocket }
 import ./thrust { NonNegative }
 
@@ -9,7 +9,7 @@ pub data DragRange { low: NonNegative, high: NonNegative } where low <= high
 
 pub data Request { rocket: Rocket, drag: DragRange, delays: Delays, tolerance: Span }
 
-pub data Plan { low_drag: Apogee, high_drag: Apogee, coasts: Coasts, advice: Advice }
+pub data Plan { low_drag: Ascent, high_drag: Ascent, coasts: Coasts, advice: Advice }
 
 pub fn make(request: Request) -> Plan {
   claim terminates
@@ -19,15 +19,15 @@ pub fn make(request: Request) -> Plan {
   claim if succeeds {
     identical(result.low_drag, fly(request.rocket, request.drag.low))
       and identical(result.high_drag, fly(request.rocket, request.drag.high))
-      and result.coasts.low_drag == coast(request.rocket, result.low_drag)
-      and result.coasts.high_drag == coast(request.rocket, result.high_drag)
+      and result.coasts.low_drag == coast(request.rocket, result.low_drag.apogee)
+      and result.coasts.high_drag == coast(request.rocket, result.high_drag.apogee)
   }
 
   // Nothing is refused but a flight that can't be worked out.
   claim if fly(request.rocket, request.drag.low) returns low
       and fly(request.rocket, request.drag.high) returns high
-      and coast(request.rocket, low) returns _
-      and coast(request.rocket, high) returns _ {
+      and coast(request.rocket, low.apogee) returns _
+      and coast(request.rocket, high.apogee) returns _ {
     succeeds
   }
 
@@ -47,8 +47,8 @@ pub fn make(request: Request) -> Plan {
   low_drag = fly(request.rocket, request.drag.low)
   high_drag = fly(request.rocket, request.drag.high)
   coasts = Coasts {
-    low_drag: coast(request.rocket, low_drag),
-    high_drag: coast(request.rocket, high_drag),
+    low_drag: coast(request.rocket, low_drag.apogee),
+    high_drag: coast(request.rocket, high_drag.apogee),
   }
 
   Plan {
@@ -63,12 +63,12 @@ pub fn make(request: Request) -> Plan {
 // it errs toward a warning.
 pub fn Plan.may_land_before(self, chosen: Span) -> Bool {
   claim result
-    == (falls_in(@low_drag.altitude.v, F64(chosen - @coasts.low_drag))
-      or falls_in(@high_drag.altitude.v, F64(chosen - @coasts.high_drag)))
+    == (falls_in(@low_drag.apogee.altitude.v, F64(chosen - @coasts.low_drag))
+      or falls_in(@high_drag.apogee.altitude.v, F64(chosen - @coasts.high_drag)))
 
-  [(@low_drag, @coasts.low_drag), (@high_drag, @coasts.high_drag)].any(((apogee, ideal)) => {
+  [(@low_drag, @coasts.low_drag), (@high_drag, @coasts.high_drag)].any(((ascent, ideal)) => {
     falling = F64(chosen - ideal)
-    falling > 0.0 and gravity * falling * falling / 2.0 >= apogee.altitude.v
+    falling > 0.0 and gravity * falling * falling / 2.0 >= ascent.apogee.altitude.v
   })
 }
 

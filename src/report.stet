@@ -38,7 +38,7 @@ proof fn contains_start_of_ending(text: [u8], ending: [u8], start: [u8]) {
 
 // A table with a column for each end of the drag range.
 fn comparison(request: Request, plan: Plan) -> Text {
-  apogees = [plan.low_drag, plan.high_drag]
+  apogees = [plan.low_drag.apogee, plan.high_drag.apogee]
   coasts = [plan.coasts.low_drag, plan.coasts.high_drag]
   per_step = "  per +{drag_step} of drag"
   var rows: List<List<Text>> = [

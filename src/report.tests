@@ -1,4 +1,4 @@
-import ./flight { Apogee }
+import ./flight { Apogee, Ascent }
 import ./helpers { curve_of }
 import ./motion { Rocket, Tracked }
 
@@ -9,13 +9,19 @@ fn report_on(delays: Delays, coasts: Coasts, tolerance: Span = 1) -> Text {
   write(
     Request { rocket, drag: plan.DragRange { low: 0.6, high: 0.9 }, delays, tolerance },
     Plan {
-      low_drag: Apogee {
-        altitude: Tracked { v: 250.0, d: [-150.0] },
-        time: Tracked { v: 2.0 + F64(coasts.low_drag), d: [-3.0] },
+      low_drag: Ascent {
+        apogee: Apogee {
+          altitude: Tracked { v: 250.0, d: [-150.0] },
+          time: Tracked { v: 2.0 + F64(coasts.low_drag), d: [-3.0] },
+        },
+        top_speed: 80.0,
       },
-      high_drag: Apogee {
-        altitude: Tracked { v: 210.0, d: [-110.0] },
-        time: Tracked { v: 2.0 + F64(coasts.high_drag), d: [-2.0] },
+      high_drag: Ascent {
+        apogee: Apogee {
+          altitude: Tracked { v: 210.0, d: [-110.0] },
+          time: Tracked { v: 2.0 + F64(coasts.high_drag), d: [-2.0] },
+        },
+        top_speed: 80.0,
       },
       coasts,
       advice: delay.choose(delays, coasts, tolerance),
