@@ -58,6 +58,83 @@ test "reports on a flight above 11 km" with scenarios {
         45 s delay           0.382 s late  5.949 s late
 
         Use the 42.25 s delay. It fires within 3.199 s of apogee, and the tolerance is 3.5 s.
+        Warning: the rocket climbs faster than 270 m/s, where drag rises, so apogee may come lower and sooner than shown.
+
+        """,
+    }
+  })
+}
+
+test "a climb that passes 270 m/s before burnout gets a warning, and the same delay"
+    with scenarios {
+  with_tool(() => {
+    scenarios.write_file("tail.txt", "0.02 200\n0.5 200\n2.0 20\n2.1 0\n")
+    command = "tail.txt --diameter 38 --propellant 130 --drag 0.5 0.6 --delays 14,16,18"
+    expect run_command("{command} --dry-mass 745") == CommandResult {
+      stdout: """
+        The motor gives 264.00 Ns, and burns out at 2.100 s.
+
+        Drag coefficient              0.5            0.6
+        Apogee                   2050.3 m       1864.5 m
+          per +0.1 of drag       -208.8 m       -165.4 m
+        Time to apogee           18.538 s       17.472 s
+          per +0.1 of drag       -1.178 s       -0.964 s
+        Ideal delay              16.438 s       15.372 s
+
+        14 s delay          2.438 s early  1.372 s early
+        16 s delay          0.438 s early   0.628 s late  fits
+        18 s delay           1.562 s late   2.628 s late
+
+        Use the 16 s delay. It fires within 0.628 s of apogee, and the tolerance is 1 s.
+        Warning: the rocket climbs faster than 270 m/s, where drag rises, so apogee may come lower and sooner than shown.
+
+        """,
+    }
+
+    expect run_command("{command} --dry-mass 756") == CommandResult {
+      stdout: """
+        The motor gives 264.00 Ns, and burns out at 2.100 s.
+
+        Drag coefficient              0.5            0.6
+        Apogee                   2036.2 m       1853.8 m
+          per +0.1 of drag       -204.9 m       -162.7 m
+        Time to apogee           18.528 s       17.474 s
+          per +0.1 of drag       -1.164 s       -0.954 s
+        Ideal delay              16.428 s       15.374 s
+
+        14 s delay          2.428 s early  1.374 s early
+        16 s delay          0.428 s early   0.626 s late  fits
+        18 s delay           1.572 s late   2.626 s late
+
+        Use the 16 s delay. It fires within 0.626 s of apogee, and the tolerance is 1 s.
+
+        """,
+    }
+  })
+}
+
+test "the speed warning also follows the reason for having no delay" with scenarios {
+  with_tool(() => {
+    scenarios.write_file("fast.txt", "0.02 160\n0.8 160\n0.82 0\n")
+    rocket = "--dry-mass 180 --diameter 29 --propellant 62 --drag 0.5 0.6"
+    expect run_command("fast.txt {rocket} --delays 10,12") == CommandResult {
+      exit_code: 1,
+      stdout: """
+        The motor gives 128.00 Ns, and burns out at 0.820 s.
+
+        Drag coefficient              0.5            0.6
+        Apogee                   1861.4 m       1626.9 m
+          per +0.1 of drag       -274.4 m       -200.6 m
+        Time to apogee           14.751 s       13.576 s
+          per +0.1 of drag       -1.342 s       -1.031 s
+        Ideal delay              13.931 s       12.756 s
+
+        10 s delay          3.931 s early  2.756 s early
+        12 s delay          1.931 s early  0.756 s early
+
+        No delay fires within 1 s of apogee at both ends of the drag range. The best misses by 1.931 s.
+        Every delay is too short. It takes one from 12.931 s to 13.756 s.
+        Warning: the rocket climbs faster than 270 m/s, where drag rises, so apogee may come lower and sooner than shown.
 
         """,
     }

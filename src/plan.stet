@@ -59,6 +59,13 @@ pub fn make(request: Request) -> Plan {
   }
 }
 
+// In meters per second. Nearer to the speed of sound, the drag coefficient isn't constant.
+const drag_rise_speed = 270.0
+
+pub fn Plan.reaches_drag_rise(self) -> Bool {
+  @low_drag.top_speed > drag_rise_speed or @high_drag.top_speed > drag_rise_speed
+}
+
 // A low flight can be over within the tolerance. This ignores drag, which only slows the fall, so
 // it errs toward a warning.
 pub fn Plan.may_land_before(self, chosen: Span) -> Bool {

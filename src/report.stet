@@ -8,6 +8,8 @@ import ./plan { Plan, Request }
 // have.
 const drag_step = 0.1
 
+const speed_warning = "Warning: the rocket climbs faster than 270 m/s, where drag rises, so apogee may come lower and sooner than shown.\n"
+
 const low_flight_warning =
   "Warning: the flight is so low that the rocket may hit the ground before the charge fires.\n"
 
@@ -111,12 +113,31 @@ fn verdict(request: Request, plan: Plan) -> Text {
     result.ends_with(low_flight_warning) == plan.may_land_before(chosen)
   }
 
+  claim (result.ends_with(speed_warning) or result.ends_with(speed_warning + low_flight_warning))
+    == (plan.low_drag.top_speed > 270.0 or plan.high_drag.top_speed > 270.0)
+
+  var text = conclusion(request, plan)
+  if plan.reaches_drag_rise() { text.add(speed_warning) }
+  prove not text.ends_with(low_flight_warning) by {
+    prove if plan.reaches_drag_rise() { text[text.size - 3] == 'n' }
+  }
+
+  if plan.advice is :recommend(chosen) and plan.may_land_before(chosen) {
+    text.add(low_flight_warning)
+  }
+
+  text
+}
+
+// The recommendation, or the reason that there's none.
+fn conclusion(request: Request, plan: Plan) -> Text {
+  claim not result.ends_with(speed_warning) and not result.ends_with(low_flight_warning)
+
   tolerance = seconds(request.tolerance)
   match plan.advice {
     :recommend(chosen) => {
       miss = seconds(plan.coasts.miss(chosen))
-      warning = if plan.may_land_before(chosen) { low_flight_warning } else { "" }
-      "Use the {seconds(chosen)} delay. It fires within {miss} of apogee, and the tolerance is {tolerance}.\n{warning}"
+      "Use the {seconds(chosen)} delay. It fires within {miss} of apogee, and the tolerance is {tolerance}.\n"
     }
     :none_fits(reason) => {
       miss = seconds(plan.coasts.miss(plan.coasts.closest(request.delays)))

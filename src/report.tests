@@ -3,7 +3,12 @@ import ./helpers { curve_of }
 import ./motion { Rocket, Tracked }
 
 // Reports on two made-up flights whose motor burns out at 2 s.
-fn report_on(delays: Delays, coasts: Coasts, tolerance: Span = 1) -> Text {
+fn report_on(
+  delays: Delays,
+  coasts: Coasts,
+  tolerance: Span = 1,
+  top_speeds: (F64, F64) = (80.0, 70.0),
+) -> Text {
   curve = curve_of([(0.5, 10.0), (2.0, 0.0)])
   rocket = Rocket { dry_mass: 80.0, diameter: 25.0, propellant: 11.0, curve }
   write(
@@ -14,14 +19,14 @@ fn report_on(delays: Delays, coasts: Coasts, tolerance: Span = 1) -> Text {
           altitude: Tracked { v: 250.0, d: [-150.0] },
           time: Tracked { v: 2.0 + F64(coasts.low_drag), d: [-3.0] },
         },
-        top_speed: 80.0,
+        top_speed: top_speeds.0,
       },
       high_drag: Ascent {
         apogee: Apogee {
           altitude: Tracked { v: 210.0, d: [-110.0] },
           time: Tracked { v: 2.0 + F64(coasts.high_drag), d: [-2.0] },
         },
-        top_speed: 80.0,
+        top_speed: top_speeds.1,
       },
       coasts,
       advice: delay.choose(delays, coasts, tolerance),
@@ -81,6 +86,20 @@ test "the warning also comes if only the low-drag flight may have landed" {
   expect not report_on([11.14], coasts, 8).contains("Warning")
 }
 
+test "a climb faster than 270 m/s at either end of the drag range adds just the speed warning" {
+  delays: Delays = [each(3, 5, 7)]
+  usual_report = report_on(delays, usual)
+  expect not usual_report.contains("Warning")
+  expect report_on(delays, usual, top_speeds: (270.0, 270.0)) == usual_report
+  expect report_on(delays, usual, top_speeds: each((270.001, 70.0), (80.0, 270.001)))
+    == usual_report + speed_warning
+}
+
+test "the speed warning comes before the one about a low flight" {
+  expect report_on([11.145], usual, 7, (500.0, 500.0))
+    .ends_with("and the tolerance is 7 s.\n{speed_warning}{low_flight_warning}")
+}
+
 test "a sensitivity has a sign unless it rounds to nothing" {
   changes = [-12.0, -0.2, 0.0, 3.0].map(slope => change(Tracked { v: 1.0, d: [slope] }, 1))
   expect changes == ["-1.2", "0.0", "0.0", "+0.3"]
@@ -119,6 +138,7 @@ data Sample {
   low_drag: Signed,
   high_drag: Signed,
   tolerance: Multiple,
+  top_speeds: (Speed, Speed),
 }
 
 table Unit | ms: Int {
@@ -130,6 +150,7 @@ table Unit | ms: Int {
 
 type Multiple = Int where 0 <= it <= 12
 type Multiples = List<Multiple> where 1 <= it.size <= 5
+type Speed = Int where 268 <= it <= 271
 type Signed = Int where -4 <= it <= 12
 
 fn padded(ms: Int) -> Text { "{(F64(ms) / 1000.0).to_fixed(3)} s" }
@@ -143,7 +164,13 @@ fn plain_timing(late_by: Int) -> Text {
 
 // A plain model of the report from "Ideal delay" on, with single spaces between words. It works in
 // whole milliseconds, and shares no code with the report or the choice.
-fn plain_ending(delays: [Int], low: Int, high: Int, tolerance: Int) -> List<Text> {
+fn plain_ending(
+  delays: [Int],
+  low: Int,
+  high: Int,
+  tolerance: Int,
+  speeds: (Int, Int),
+) -> List<Text> {
   var lines: List<Text> = ["Ideal delay {padded(low)} {padded(high)}", ""]
   var best = 0, least_miss = Int.max_value()
   for offered in Set.of(delays).keys().sorted() {
@@ -158,17 +185,28 @@ fn plain_ending(delays: [Int], low: Int, high: Int, tolerance: Int) -> List<Text
     }
   }
 
+  var fast = List<Text>()
+  if max(speeds.0, speeds.1) > 270 {
+    fast.push(
+      "Warning: the rocket climbs faster than 270 m/s, where drag rises, so apogee may come lower and sooner than shown."
+    )
+  }
+
   lines.push("")
   if least_miss > tolerance {
-    return lines + [
-      "No delay fires within {short(tolerance)} of apogee at both ends of the drag range. The best misses by {short(least_miss)}.",
-      plain_reason(delays, min(low, high), max(low, high), tolerance),
-    ]
+    return lines
+      + [
+        "No delay fires within {short(tolerance)} of apogee at both ends of the drag range. The best misses by {short(least_miss)}.",
+        plain_reason(delays, min(low, high), max(low, high), tolerance),
+      ]
+      + fast
   }
 
   lines.push(
     "Use the {short(best)} delay. It fires within {short(least_miss)} of apogee, and the tolerance is {short(tolerance)}."
   )
+
+  lines.append(fast)
 
   // Falls from 250 m and 210 m take just over 7.140 s and 6.544 s.
   if best - low > 7140 or best - high > 6544 {
@@ -196,15 +234,22 @@ fn plain_reason(delays: [Int], first: Int, last: Int, tolerance: Int) -> Text {
   }
 }
 
-fn expect_plain_ending(delays: [Int], low: Int, high: Int, tolerance: Int) {
+fn expect_plain_ending(
+  delays: [Int],
+  low: Int,
+  high: Int,
+  tolerance: Int,
+  speeds: (Int, Int) = (80, 70),
+) {
   lines = report_on(
     delays.map(ms => Span(Seconds.units(ms))),
     Coasts { low_drag: Seconds.units(low), high_drag: Seconds.units(high) },
     Seconds.units(tolerance),
+    (F64(speeds.0), F64(speeds.1)),
   )
     .lines()
     .map(line => line.words().list().join(" "))
-  expect lines[7..] == plain_ending(delays, low, high, tolerance)
+  expect lines[7..] == plain_ending(delays, low, high, tolerance, speeds)
 }
 
 test "the delays and the verdict match a plain model" (sample: Sample) {
@@ -214,6 +259,7 @@ test "the delays and the verdict match a plain model" (sample: Sample) {
     sample.low_drag * ms,
     sample.high_drag * ms,
     sample.tolerance * ms,
+    (sample.top_speeds.0, sample.top_speeds.1),
   )
 }
 
