@@ -118,6 +118,8 @@ fn verdict(request: Request, plan: Plan) -> Text {
 
   var text = conclusion(request, plan)
   if plan.reaches_drag_rise() { text.add(speed_warning) }
+
+  // The two warnings differ in their last letters.
   prove not text.ends_with(low_flight_warning) by {
     prove if plan.reaches_drag_rise() { text[text.size - 3] == 'n' }
   }
