@@ -35,6 +35,11 @@ awk 'BEGIN {
 expect_exit 0 "$PROGRAM" many $rocket --tolerance 1.5
 diff expected out
 
+# With a header and old Mac line ends, and without its last point, it's refused at the right line.
+{ echo 'C6 18 70 3-5-7 0.011 0.023 Example'; sed '$d' many; } | tr '\n' '\r' > cut_short
+expect_exit 2 "$PROGRAM" cut_short $rocket
+expect_text err 'line 1000000: the file may be cut short'
+
 # A curve can come from a pipe.
 cat few | expect_exit 0 "$PROGRAM" /dev/stdin $rocket --tolerance 1.5
 diff expected out
