@@ -14,8 +14,13 @@ None.
    flight can't be worked out, I'm told so, and I'm not given a guess.
 8. A report has the speed warning exactly when the rocket climbs faster than 270 m/s at either end
    of my drag range.
-9. I'm never given a report for a RASP file whose curve ends above zero thrust.
+9. I'm never given a report or a table for a RASP file with a curve that ends above zero thrust.
 10. Every delay that I supply is considered, however I split them among `--delays` options.
+11. The motor that I'm told to fly goes in my mount and, at both drag ends, leaves the rod fast
+    enough, stays within 270 m/s and my ceiling, and fires within tolerance on one of its own delays.
+12. If any motor does all that, I'm given the highest: the one whose smaller apogee is highest, or
+    the first given in a tie.
+13. A motor's values never depend on the other motors.
 
 ## Other rules
 - Only the two ends of the drag range have to fit, so only they are flown.
@@ -27,8 +32,9 @@ None.
 - A delay that may fire after landing is still recommended. It comes with a warning if, at either
   end of the drag range, a fall from apogee without drag would be over when the charge fires.
 - The speed warning follows the recommendation, or the reason that there's none, and comes before any
-  warning about a low flight. It changes neither the choice nor the exit code. A climb at any moment
-  counts, even before burnout, but a fall doesn't.
+  warning about a low flight. It changes neither the choice of delay nor the exit code, though in a
+  comparison such a motor doesn't suit. A climb at any moment counts, even before burnout, but a
+  fall doesn't.
 - A bad list of delays is refused wherever it comes. For any other option that's given twice, the
   last counts.
 - Delays and the tolerance have at most three decimals, and are from 0 to a billion seconds.
@@ -48,3 +54,20 @@ None.
   has crashed, and later thrust doesn't lift it.
 - A flight is refused with exit code 2 if its numbers overflow, or if it needs over two million steps
   more than its curve has segments. That's about five hours of ordinary flight.
+
+When motors are compared:
+- `--empty-mass` is what asks for a comparison, even of one motor.
+- Apogee and the speed off the rod are judged as they're printed, to a tenth. That goes for ties
+  between motors too.
+- `--rod` only says where the speed is read. The height from which a fall is a crash stays 1 m, and
+  a hop that passes a shorter rod is the first climb past it.
+- `--mount` may be wider than the rocket. Drag still goes by the rocket's diameter.
+- The smaller apogee and the smaller ideal delay each come first, even if they're from different
+  ends of the drag range.
+- In a header's delays, only a capital `P` means plugged. A delay below 100 has at most three
+  decimals, and an empty one, as in `3-5-`, is unreadable.
+- Files and motors are checked in order, and the first motor with a mistake is the one that's named,
+  even if it's only cut short. A total impulse that overflows is blamed on the header's line.
+- A motor whose masses overflow can't be worked out.
+- A motor that's given twice has two rows.
+- In a maker or a name, control characters and bytes that aren't UTF-8 are shown as U+FFFD.
