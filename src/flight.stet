@@ -1,5 +1,5 @@
 // Steps a rocket from ignition until it can't climb any higher.
-import ./motion { Rocket, State, Tracked, midpoint }
+import ./motion { Positive, Rocket, State, Tracked, midpoint }
 import ./thrust { NonNegative, Point, Segment }
 
 // The highest point of a flight, in meters above the pad and seconds since ignition.
@@ -12,8 +12,12 @@ fn Apogee.is_finite(self) -> Bool {
     and @time.d[0].is_finite()
 }
 
-// The top speed is in meters per second, and is that of the fastest climb. A fall doesn't count.
-pub data Ascent { apogee: Apogee, top_speed: F64 }
+// Speeds are in meters per second.
+pub data Ascent {
+  apogee: Apogee,
+  top_speed: F64,  // of the fastest climb, since a fall doesn't count
+  rod_speed: F64,  // on first climbing past the launch rod, or 0 if the rocket never does
+}
 
 pub table FlightError | message: Str {
   stays_on_pad        | "the rocket stays on the pad, because the thrust never exceeds its weight"
@@ -26,9 +30,11 @@ const error_per_step = 1e-7  // m or m/s, or that share of a value that's above 
 // Enough for over five hours of flight. Without a limit, a mistyped input could run for years.
 const spare_steps = 2_000_000
 
-// A rocket that sinks back from below this many meters is still on its launch rod, and can lift off
-// again. That happens when a heavy rocket hops on the igniter's spike.
-const rod_length = 1.0
+pub const usual_rod: Positive = 1.0  // m
+
+// A rocket that sinks back from below this many meters can lift off again, however long its rod is.
+// That happens when a heavy rocket hops on the igniter's spike.
+const highest_hop = 1.0
 
 const no_thrust = Segment {
   start: Point { time: 0.0, thrust: 0.0 },
@@ -38,20 +44,27 @@ const no_thrust = Segment {
 type Flight {
   rocket: Rocket,
   drag_coefficient: NonNegative,
+  rod: Positive,
   state: State,
   time: F64 = 0.0,
   step_size: F64 = longest_step,
   steps_left: Int,
   highest: Apogee? = none,
   top_speed: F64 = 0.0,
+  rod_speed: F64? = none,
   has_crashed: Bool = false,
 }
   claim @state.mass.v >= @rocket.dry_mass
   claim @steps_left >= 0 and @time >= 0.0 and @step_size >= 0.0
 
 // A weak or interrupted burn can have its apogee before burnout, or have several peaks, so this
-// follows the whole burn and returns the highest.
-pub fn fly(rocket: Rocket, drag_coefficient: NonNegative, spare: Size = spare_steps) -> Ascent {
+// follows the whole burn and returns the highest. The rod's length only decides `rod_speed`.
+pub fn fly(
+  rocket: Rocket,
+  drag_coefficient: NonNegative,
+  rod: Positive = usual_rod,
+  spare: Size = spare_steps,
+) -> Ascent {
   claim terminates
   claim never panics
   claim if succeeds { result.apogee.is_finite() }
@@ -60,6 +73,7 @@ pub fn fly(rocket: Rocket, drag_coefficient: NonNegative, spare: Size = spare_st
   var flight = Flight {
     rocket,
     drag_coefficient,
+    rod,
     state: rocket.on_pad(),
     steps_left: segments.size + spare,
   }
@@ -80,7 +94,7 @@ pub fn fly(rocket: Rocket, drag_coefficient: NonNegative, spare: Size = spare_st
 
   apogee = flight.highest else fail FlightError.stays_on_pad
   if not apogee.is_finite() { fail FlightError.intractable }
-  Ascent { apogee, top_speed: flight.top_speed }
+  Ascent { apogee, top_speed: flight.top_speed, rod_speed: flight.rod_speed else 0.0 }
 }
 
 // Tries one step. It never passes the segment's end, since the thrust has a corner there, and it
@@ -124,8 +138,27 @@ fn Flight.move_to(edit self, segment: Segment, to: F64, next: State) {
   claim @time == to
 
   @top_speed = max(@top_speed, @top_speed_until(segment, to, next))
+  if @rod_speed is none and next.altitude.v > @rod { @rod_speed = @speed_off_rod(segment, to) }
   @time = to
   @state = next
+}
+
+// Looks ahead to where the rocket passes the end of the rod, given that it does so before `to`. The
+// step isn't cut short there, so that the rod's length can't change the rest of the flight.
+fn Flight.speed_off_rod(self, segment: Segment, to: F64) -> F64 {
+  proved require segment.start.time <= @time <= to <= segment.end.time
+
+  claim never panics
+
+  var before = @time, after = to
+  for _ in 0..40 {
+    invariant @time <= before <= after <= to
+
+    middle = midpoint(before, after)
+    if @state_at(segment, middle).altitude.v > @rod { after = middle } else { before = middle }
+  }
+
+  @state_at(segment, before).velocity.v
 }
 
 // The speed peaks partway through a step if the acceleration falls through zero. That peak is read
@@ -193,7 +226,7 @@ fn Flight.stop_at_turn_or_ground(edit self, segment: Segment, to: F64) {
 
   @move_to(segment, after, @state_at(segment, after))
   if @state.altitude.v < 0.0 {
-    @has_crashed = @has_been_above(rod_length)
+    @has_crashed = @has_been_above(highest_hop)
     @state = @landed(segment.thrust_at(after))
   }
 }

@@ -201,8 +201,8 @@ fn plain_density(altitude: F64) -> F64 {
 }
 
 // A plain model that shares no code with `fly`. It takes tiny Euler steps, and returns the highest
-// altitude, its time and the fastest climb.
-fn Launch.plain_ascent(self, dt: F64 = 0.0001) -> (F64, F64, F64) {
+// altitude, its time, the fastest climb and the speed on first passing 1 m.
+fn Launch.plain_ascent(self, dt: F64 = 0.0001) -> (F64, F64, F64, F64) {
   area = pi * (@millimeters / 2000.0).powi(2)
   var impulse = 0.0
   for index in 1..@pairs.size {
@@ -211,7 +211,7 @@ fn Launch.plain_ascent(self, dt: F64 = 0.0001) -> (F64, F64, F64) {
   }
 
   var altitude = 0.0, velocity = 0.0, delivered = 0.0, best = (0.0, 0.0), tick = 0, next = 1
-  var top_speed = 0.0
+  var top_speed = 0.0, rod_speed = 0.0
   while next < @pairs.size or velocity > 0.0 {
     time = (F64(tick) + 0.5) * dt
     while next < @pairs.size and @pairs[next].0 < time { next += 1 }
@@ -230,6 +230,7 @@ fn Launch.plain_ascent(self, dt: F64 = 0.0001) -> (F64, F64, F64) {
     delivered += thrust * dt
     tick += 1
     if velocity > top_speed { top_speed = velocity }
+    if best.0 <= 1.0 < altitude { rod_speed = velocity }
     if altitude > best.0 { best = (altitude, F64(tick) * dt) }
     if altitude < 0.0 {
       if best.0 > 1.0 { break }
@@ -238,15 +239,18 @@ fn Launch.plain_ascent(self, dt: F64 = 0.0001) -> (F64, F64, F64) {
     }
   }
 
-  (best.0, best.1, top_speed)
+  (best.0, best.1, top_speed, rod_speed)
 }
 
 fn Launch.expect_plain_ascent(self) {
-  Ascent { apogee, top_speed } = fly(@rocket(), @drag_coefficient)
-  (altitude, time, speed) = @plain_ascent()
+  Ascent { apogee, top_speed, rod_speed } = fly(@rocket(), @drag_coefficient)
+  (altitude, time, speed, off_the_rod) = @plain_ascent()
   expect apogee.altitude.v.is_near(altitude, altitude * 0.0005)
   expect apogee.time.v.is_near(time, 0.001)
   expect top_speed.is_near(speed, speed * 0.0005)
+
+  // The model's speed changes by up to 0.02 m/s in one of its steps.
+  expect rod_speed.is_near(off_the_rod, 0.02)
 }
 
 fn Launch.expect_true_slopes(self) {
@@ -397,7 +401,7 @@ fn Hop.launch(self) -> Launch {
 test "the ground stops a hop, whenever the main pulse comes" {
   set_time_limit(120s)
   hop = Hop { spike: 3, pause_us: each(1..=60) * 500, rise_ms: each(5, 20), pulse: 10 }
-  (_, time, _) = hop.launch().plain_ascent(dt: 1e-6)
+  (_, time, _, _) = hop.launch().plain_ascent(dt: 1e-6)
   expect fly(hop.launch().rocket(), 0.75).apogee.time.v.is_near(time, 2e-5)
 }
 
@@ -484,4 +488,45 @@ test "the top speed doesn't depend on the length of the steps" (dash: Dash) {
     traced => fly(rocket_of(grams, F64(dash.millimeters), grams / 4.0, traced), 0.5).top_speed
   )
   expect speeds[0].is_near(speeds[1], 0.001)
+}
+
+// Returns the speed off the rod of a 1 kg rocket with no drag, whose mass hardly changes.
+fn rod_speed_on(pairs: [(F64, F64)], rod: F64) -> F64 {
+  fly(rocket_of(1000.0, 25.0, 1e-9, pairs), 0.0, rod).rod_speed
+}
+
+test "the speed off the rod is read at the rod's end, wherever that is within a step" {
+  (newtons, rod) = (each(20.0, 300.0, 50_000.0), each(1e-6, 0.3, 1.0, 1.1, 2.5))
+  expect rod_speed_on([(0.0, newtons), (1.0, newtons)], rod)
+    .is_near((2.0 * (newtons - g) * rod).sqrt(), 1e-6)
+}
+
+test "a rocket can coast off the rod, and its speed is 0 if it never gets that far" {
+  // It burns out at g / 2 meters, and peaks at g meters.
+  (burn, rod) = ([(0.0, 2.0 * g), (1.0, 2.0 * g)], each(6.0, 9.8, g - 1e-6))
+  expect rod_speed_on(burn, rod).is_near((2.0 * g * (g - rod)).sqrt(), 1e-6)
+  expect rod_speed_on(burn, g + 1e-6) == 0.0
+}
+
+test "only the first climb past the rod counts" {
+  // The hop peaks at 0.098 m, and the rocket is at rest again when the main pulse comes.
+  hop: List<(F64, F64)> = [(0.0, 2.0 * g), (0.1, 2.0 * g), (0.100_000_001, 0.0)]
+  pairs = hop + [(2.0, 0.0), (2.000_000_001, 11.0 * g), (3.0, 11.0 * g)]
+  expect rod_speed_on(pairs, 0.04).is_near((2.0 * g * 0.04).sqrt(), 1e-6)
+  expect rod_speed_on(pairs, 0.1).is_near((20.0 * g * 0.1).sqrt(), 1e-6)
+}
+
+test "the rod's length changes nothing but the speed off it" (sample: Sample, centimeters: u16) {
+  launch = sample.launch()
+  usual = fly(launch.rocket(), launch.drag_coefficient)
+  other = fly(launch.rocket(), launch.drag_coefficient, (F64(centimeters) + 1.0) / 100.0)
+  expect other == Ascent { ..usual, rod_speed: other.rod_speed }
+  expect 0.0 <= other.rod_speed <= usual.top_speed + 0.001
+}
+
+test "a fall from above 1 m is a crash, and one from below it isn't, on a rod of any length" {
+  (newtons, rod) = (each(4.922, 4.966), each(0.5, 3.0))
+  pairs = [(0.0, newtons), (0.1, newtons), (0.1001, 0.0), (2.0, 0.0), (2.5, 10.0), (3.0, 0.0)]
+  rocket = rocket_of(100.0, 25.0, 1e-9, pairs)
+  expect fly(rocket, 0.0, rod).apogee == fly(rocket, 0.0).apogee
 }

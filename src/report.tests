@@ -20,6 +20,7 @@ fn report_on(
           time: Tracked { v: 2.0 + F64(coasts.low_drag), d: [-3.0] },
         },
         top_speed: top_speeds.0,
+        rod_speed: 20.0,
       },
       high_drag: Ascent {
         apogee: Apogee {
@@ -27,6 +28,7 @@ fn report_on(
           time: Tracked { v: 2.0 + F64(coasts.high_drag), d: [-2.0] },
         },
         top_speed: top_speeds.1,
+        rod_speed: 20.0,
       },
       coasts,
       advice: delay.choose(delays, coasts, tolerance),
