@@ -133,7 +133,7 @@ fn run(options: Options) -> Outcome {
     io.printed() is some(output) and any plan.make(_) returned planned {
       any offered in all_delays(options.delays) {
         output.contains("\nUse the {report.digits(offered)} s delay.".bytes)
-          and delay.fits(offered, planned.coasts, options.tolerance)
+          and delay.fits(offered, planned.flights.coasts, options.tolerance)
       }
     }
   }

@@ -40,8 +40,8 @@ proof fn contains_start_of_ending(text: [u8], ending: [u8], start: [u8]) {
 
 // A table with a column for each end of the drag range.
 fn comparison(request: Request, plan: Plan) -> Text {
-  apogees = [plan.low_drag.apogee, plan.high_drag.apogee]
-  coasts = [plan.coasts.low_drag, plan.coasts.high_drag]
+  apogees = [plan.flights.low_drag.apogee, plan.flights.high_drag.apogee]
+  coasts = [plan.flights.coasts.low_drag, plan.flights.coasts.high_drag]
   per_step = "  per +{drag_step} of drag"
   var rows: List<List<Text>> = [
     row("Drag coefficient", [request.drag.low, request.drag.high].map(drag => "{drag}")),
@@ -53,7 +53,7 @@ fn comparison(request: Request, plan: Plan) -> Text {
     [],
   ]
 
-  rows.append(delay_rows(request.delays, plan.coasts, request.tolerance))
+  rows.append(delay_rows(request.delays, plan.flights.coasts, request.tolerance))
   unicode.format_table(rows, [:left, :right, :right])
 }
 
@@ -110,21 +110,21 @@ fn verdict(request: Request, plan: Plan) -> Text {
   }
 
   claim if plan.advice is :recommend(chosen) {
-    result.ends_with(low_flight_warning) == plan.may_land_before(chosen)
+    result.ends_with(low_flight_warning) == plan.flights.may_land_before(chosen)
   }
 
   claim (result.ends_with(speed_warning) or result.ends_with(speed_warning + low_flight_warning))
-    == (plan.low_drag.top_speed > 270.0 or plan.high_drag.top_speed > 270.0)
+    == (plan.flights.low_drag.top_speed > 270.0 or plan.flights.high_drag.top_speed > 270.0)
 
   var text = conclusion(request, plan)
-  if plan.reaches_drag_rise() { text.add(speed_warning) }
+  if plan.flights.reaches_drag_rise() { text.add(speed_warning) }
 
   // The two warnings differ in their last letters.
   prove not text.ends_with(low_flight_warning) by {
-    prove if plan.reaches_drag_rise() { text[text.size - 3] == 'n' }
+    prove if plan.flights.reaches_drag_rise() { text[text.size - 3] == 'n' }
   }
 
-  if plan.advice is :recommend(chosen) and plan.may_land_before(chosen) {
+  if plan.advice is :recommend(chosen) and plan.flights.may_land_before(chosen) {
     text.add(low_flight_warning)
   }
 
@@ -138,11 +138,11 @@ fn conclusion(request: Request, plan: Plan) -> Text {
   tolerance = seconds(request.tolerance)
   match plan.advice {
     :recommend(chosen) => {
-      miss = seconds(plan.coasts.miss(chosen))
+      miss = seconds(plan.flights.coasts.miss(chosen))
       "Use the {seconds(chosen)} delay. It fires within {miss} of apogee, and the tolerance is {tolerance}.\n"
     }
     :none_fits(reason) => {
-      miss = seconds(plan.coasts.miss(plan.coasts.closest(request.delays)))
+      miss = seconds(plan.flights.coasts.miss(plan.flights.coasts.closest(request.delays)))
       "No delay fires within {tolerance} of apogee at both ends of the drag range. The best misses by {miss}.\n"
         + "{explanation(reason, request, plan)}\n"
     }
@@ -150,8 +150,8 @@ fn conclusion(request: Request, plan: Plan) -> Text {
 }
 
 fn explanation(reason: Reason, request: Request, plan: Plan) -> Text {
-  (low_drag, high_drag) = (plan.coasts.low_drag, plan.coasts.high_drag)
-  window = plan.coasts.window(request.tolerance)
+  (low_drag, high_drag) = (plan.flights.coasts.low_drag, plan.flights.coasts.high_drag)
+  window = plan.flights.coasts.window(request.tolerance)
   needed = "It takes one from {seconds(window.shortest)} to {seconds(window.longest)}."
   match reason {
     :apogee_during_burn => "Apogee can come {seconds(-min(low_drag, high_drag))} before burnout, so even a delay of 0 s is too late."

@@ -14,23 +14,25 @@ fn report_on(
   write(
     Request { rocket, drag: plan.DragRange { low: 0.6, high: 0.9 }, delays, tolerance },
     Plan {
-      low_drag: Ascent {
-        apogee: Apogee {
-          altitude: Tracked { v: 250.0, d: [-150.0] },
-          time: Tracked { v: 2.0 + F64(coasts.low_drag), d: [-3.0] },
+      flights: plan.Flights {
+        low_drag: Ascent {
+          apogee: Apogee {
+            altitude: Tracked { v: 250.0, d: [-150.0] },
+            time: Tracked { v: 2.0 + F64(coasts.low_drag), d: [-3.0] },
+          },
+          top_speed: top_speeds.0,
+          rod_speed: 20.0,
         },
-        top_speed: top_speeds.0,
-        rod_speed: 20.0,
-      },
-      high_drag: Ascent {
-        apogee: Apogee {
-          altitude: Tracked { v: 210.0, d: [-110.0] },
-          time: Tracked { v: 2.0 + F64(coasts.high_drag), d: [-2.0] },
+        high_drag: Ascent {
+          apogee: Apogee {
+            altitude: Tracked { v: 210.0, d: [-110.0] },
+            time: Tracked { v: 2.0 + F64(coasts.high_drag), d: [-2.0] },
+          },
+          top_speed: top_speeds.1,
+          rod_speed: 20.0,
         },
-        top_speed: top_speeds.1,
-        rod_speed: 20.0,
+        coasts,
       },
-      coasts,
       advice: delay.choose(delays, coasts, tolerance),
     },
   )
