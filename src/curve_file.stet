@@ -29,7 +29,7 @@ pub fn parse(contents: [u8]) -> Curve {
   // The harm to avoid: taking the start of a RASP file for a whole, smaller motor.
   claim if succeeds and has_header(contents) { result.final_thrust() == 0.0 }
 
-  var points = List<Point>(), line_numbers = List<Int>(), is_rasp = false
+  var readings = Readings(), is_rasp = false
   lines = lines_of(contents)
   for index, line in lines {
     invariant is_rasp or every done in lines[..index] { not is_header(words_of(done)) }
@@ -39,47 +39,60 @@ pub fn parse(contents: [u8]) -> Curve {
     if words.is_empty() { continue }
 
     if is_header(words) {
-      if is_rasp or not points.is_empty() {
+      if is_rasp or not readings.points.is_empty() {
         fail BadCurve.line(BadLine { line_number, problem: :second_header })
       }
 
       is_rasp = true
     } else {
-      point = parse_point(words) catch problem {
-        fail BadCurve.line(BadLine { line_number, problem })
-      }
-
-      points.push(point)
-      line_numbers.push(line_number)
+      readings.add(words, line_number)
     }
   }
 
-  curve = Curve.new(points) catch e {
+  readings.curve(is_rasp)
+}
+
+// The points of one curve, and the lines that they're on.
+pub type Readings { points: List<Point>, line_numbers: List<Int> }
+  claim @points.size == @line_numbers.size
+
+pub fn Readings.new() -> Readings { Readings { points: [], line_numbers: [] } }
+
+pub fn Readings.add(edit self, words: [[u8]], line_number: Int) {
+  point = parse_point(words) catch problem { fail BadCurve.line(BadLine { line_number, problem }) }
+  @points.push(point)
+  @line_numbers.push(line_number)
+}
+
+pub fn Readings.curve(self, is_rasp: Bool) -> Curve {
+  claim if succeeds and is_rasp { result.final_thrust() == 0.0 }
+
+  curve = Curve.new(@points) catch e {
     fail match e {
       :out_of_order(index) =>
-        BadCurve.line(BadLine { line_number: line_numbers[index], problem: :out_of_order })
+        BadCurve.line(BadLine { line_number: @line_numbers[index], problem: :out_of_order })
       :no_impulse => BadCurve.no_impulse
       :impulse_overflows => BadCurve.impulse_overflows
     }
   }
 
   // Readings from a test stand have no header, and may stop while there's still thrust.
-  last = points.size - 1
-  if is_rasp and points[last].thrust > 0.0 {
-    fail BadCurve.line(BadLine { line_number: line_numbers[last], problem: :cut_short })
+  last = @points.size - 1
+  if is_rasp and @points[last].thrust > 0.0 {
+    fail BadCurve.line(BadLine { line_number: @line_numbers[last], problem: :cut_short })
   }
 
   curve
 }
 
 // A line ends at LF, at CR LF or at a lone CR.
-fn lines_of(contents: [u8]) -> List<[u8]> {
+pub fn lines_of(contents: [u8]) -> List<[u8]> {
   text = contents.strip_prefix(byte_order_mark) else contents
   text.lines().flat_map(line => line.split('\r').list())
 }
 
 // Leaves out any comment.
-fn words_of(line: [u8]) -> List<[u8]> { line.cut(';').0.words().list() }
+pub fn words_of(line: [u8]) -> List<[u8]> { line.cut(';').0.words().list() }
 
 pub spec fn has_header(contents: [u8]) -> Bool {
   any line in lines_of(contents) { is_header(words_of(line)) }
@@ -87,7 +100,7 @@ pub spec fn has_header(contents: [u8]) -> Bool {
 
 // A header has the motor's name, diameter, length, delays, propellant mass, total mass and maker.
 // A row of nothing but numbers isn't one, so that points run together on a line aren't skipped.
-fn is_header(words: [[u8]]) -> Bool {
+pub fn is_header(words: [[u8]]) -> Bool {
   words.size >= 7
     and [1, 2, 4, 5].all(at => words[at].to_float() is not none)
     and words.any(word => word.to_float() is none)

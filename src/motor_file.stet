@@ -1,0 +1,104 @@
+// Reads the motors of a RASP file, with what their headers say about them.
+import printf
+import ./curve_file { BadCurve, Readings, is_header, lines_of, words_of }
+import ./delay { Delays, Seconds, Span }
+import ./motion { Positive }
+import ./thrust { Curve }
+
+pub data Header {
+  title: Text,         // the maker and the name, made safe to print
+  diameter: Positive,  // mm
+  delays: Delays?,     // none if the motor only comes plugged
+  propellant_kg: Positive,
+  loaded_kg: Positive,
+} where propellant_kg <= loaded_kg
+
+pub type Motor { pub readonly header: Header, pub readonly curve: Curve }
+  // The harm to avoid: taking the start of a curve for a whole, smaller motor.
+  claim @curve.final_thrust() == 0.0
+
+pub table Problem  | message: Str {
+  no_header        | "expected a motor's header before any points"
+  bad_diameter     | "the motor's diameter has to be above 0"
+  bad_delays       | "the delays have to be seconds or P, joined by -, with at most three decimals"
+  bad_propellant   | "the propellant's mass has to be above 0"
+  heavy_propellant | "the propellant can't be heavier than the loaded motor"
+}
+
+pub type BadFile = no_motor | line(line_number: Int, message: Text)
+
+pub fn BadFile.message(self) -> Text {
+  match self {
+    :no_motor => "the file has no motor"
+    :line(line_number, message) => "line {line_number}: {message}"
+  }
+}
+
+pub fn parse(contents: [u8]) -> List<Motor> {
+  var motors = List<Motor>(), current: Draft? = none
+  for index, line in lines_of(contents) {
+    line_number = index + 1
+    words = words_of(line)
+    if words.is_empty() { continue }
+
+    if is_header(words) {
+      if current is some(draft) { motors.push(draft.finish()) }
+      header = parse_header(words) catch problem { fail BadFile.line(line_number, problem.message) }
+      current = Draft { header, line_number, readings: Readings() }
+    } else {
+      edit draft = current else fail BadFile.line(line_number, Problem.no_header.message)
+      draft.readings.add(words, line_number) catch e { fail blame(e, draft.line_number) }
+    }
+  }
+
+  last = current else fail BadFile.no_motor
+  motors.push(last.finish())
+  motors
+}
+
+// A motor whose points are still being read. The line is its header's.
+type Draft { header: Header, line_number: Int, readings: Readings }
+
+fn Draft.finish(self) -> Motor {
+  curve = @readings.curve(is_rasp: true) catch e { fail blame(e, @line_number) }
+  Motor { header: @header, curve }
+}
+
+// A mistake in a curve as a whole is put on its header's line.
+fn blame(mistake: BadCurve, header_line: Int) -> BadFile {
+  match mistake {
+    :line(bad) => :line(bad.line_number, bad.problem.message)
+    :no_impulse | :impulse_overflows => :line(header_line, mistake.message())
+  }
+}
+
+fn parse_header(words: [[u8]]) -> Header {
+  require words.size >= 7
+
+  diameter = parse_positive(words[1]) else fail Problem.bad_diameter
+  delays = parse_delays(words[3])
+  propellant_kg = parse_positive(words[4]) else fail Problem.bad_propellant
+  loaded_kg = parse_positive(words[5]) else fail Problem.heavy_propellant
+  if propellant_kg > loaded_kg { fail Problem.heavy_propellant }
+
+  maker = words[6..].map(word => word.utf8_lossy()).join(" ")
+  title = printf.replace_control_chars("{maker} {words[0].utf8_lossy()}")
+  Header { title, diameter, delays, propellant_kg, loaded_kg }
+}
+
+fn parse_positive(word: [u8]) -> Positive? { Positive.of(try word.to_float()) }
+
+// Published files write 100 or 1000 for a plugged motor, as well as P.
+const least_plugged = 100.0
+
+fn parse_delays(word: [u8]) -> Delays? {
+  text = word.utf8() else fail Problem.bad_delays
+  var delays = List<Span>()
+  for part in text.split('-') {
+    if part == "P" or (part.to_float() is some(number) and number >= least_plugged) { continue }
+    seconds = Seconds.read(part) else fail Problem.bad_delays
+    delays.push(Span.of(seconds) else fail Problem.bad_delays)
+  }
+
+  Delays.of(delays)
+}
