@@ -1,7 +1,28 @@
 // Shorthand for the values that several modules' tests need.
+import ./motor_file { Motor }
+import ./plan { DragRange }
 import ./thrust { Curve, Point }
+import ./trial { Setup }
 
 // Each pair is a time and a thrust.
 pub fn curve_of(pairs: [(F64, F64)]) -> Curve {
   Curve.new(pairs.map(((time, thrust)) => Point { time, thrust }))
+}
+
+pub const c6_points = "0.05 2.0\n0.20 14.0\n0.30 6.0\n0.45 4.5\n1.80 4.2\n1.86 0.0\n"
+
+pub fn motor_of(header: Str, points: Str = c6_points) -> Motor {
+  motor_file.parse("{header}\n{points}")[0]
+}
+
+// On a C6, this leaves the rod at 16.2 m/s, and climbs from 258.6 to 289.2 m.
+pub const usual_setup = Setup {
+  empty_mass: 58.0,
+  diameter: 25.0,
+  drag: DragRange { low: 0.7, high: 0.9 },
+  tolerance: 1,
+  mount: 25.0,
+  rod: 1.0,
+  least_rod_speed: 15.0,
+  ceiling: none,
 }

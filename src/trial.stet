@@ -1,0 +1,108 @@
+// Tries one motor in a rocket, and says whether it suits.
+import ./delay { Advice, Coasts, Span, fits }
+import ./flight { FlightError }
+import ./motion { Positive, Rocket }
+import ./motor_file { Motor }
+import ./plan { DragRange, Flights, Plan, Request }
+import ./thrust { NonNegative }
+
+// The rocket without a motor, and the flyer's limits.
+pub data Setup {
+  empty_mass: Positive,  // g
+  diameter: Positive,    // mm
+  drag: DragRange,
+  tolerance: Span,
+  mount: Positive,            // mm
+  rod: Positive,              // m
+  least_rod_speed: Positive,  // m/s
+  ceiling: Positive?,         // m
+}
+
+// A motor that wasn't flown, or whose flight has no apogee, has no values.
+pub data Trial { title: Text, values: Values?, note: Note }
+
+// The apogees and the speed are rounded as they're printed.
+pub data Values {
+  smaller_apogee: NonNegative,
+  larger_apogee: NonNegative,
+  coasts: Coasts,
+  rod_speed: NonNegative,
+  delay: Span?,
+}
+
+pub type Note =
+  | too_wide
+  | stays_on_pad
+  | intractable
+  | too_slow
+  | too_fast
+  | above_ceiling
+  | plugged
+  | no_delay_fits
+  | suits(Request, Plan)
+
+pub fn run(setup: Setup, motor: Motor) -> Trial {
+  title = motor.header.title
+  if motor.header.diameter > setup.mount { return Trial { title, values: none, note: :too_wide } }
+
+  fly_motor(setup, motor) catch e {
+    note: Note = match e {
+      :stays_on_pad => :stays_on_pad
+      :intractable => :intractable
+    }
+
+    Trial { title, values: none, note }
+  }
+}
+
+fn fly_motor(setup: Setup, motor: Motor) -> Trial {
+  rocket = setup.loaded_with(motor)
+  flights = plan.fly_both(rocket, setup.drag, setup.rod)
+  low = as_printed(flights.low_drag.apogee.altitude.v)
+  high = as_printed(flights.high_drag.apogee.altitude.v)
+  advice = motor.header.delays.map(delays => delay.choose(delays, flights.coasts, setup.tolerance))
+  values = Values {
+    smaller_apogee: min(low, high),
+    larger_apogee: max(low, high),
+    coasts: flights.coasts,
+    rod_speed: min(as_printed(flights.low_drag.rod_speed), as_printed(flights.high_drag.rod_speed)),
+    delay: if advice is some(:recommend(chosen)) { chosen } else { none },
+  }
+
+  note: Note = if values.rod_speed < setup.least_rod_speed {
+    :too_slow
+  } else if flights.reaches_drag_rise() {
+    :too_fast
+  } else if setup.ceiling is some(ceiling) and values.larger_apogee > ceiling {
+    :above_ceiling
+  } else {
+    match (motor.header.delays, values.delay) {
+      (none, _) => :plugged
+      (some(_), none) => :no_delay_fits
+      (some(delays), some(chosen)) => :suits(
+        Request { rocket, drag: setup.drag, delays, tolerance: setup.tolerance },
+        Plan { flights, advice: :recommend(chosen) },
+      )
+    }
+  }
+
+  Trial { title: motor.header.title, values, note }
+}
+
+// The masses can only be out of range if they overflow.
+pub fn Setup.loaded_with(self, motor: Motor) -> Rocket {
+  casing = (motor.header.loaded_kg - motor.header.propellant_kg) * 1000.0
+  Rocket {
+    dry_mass: Positive.of(@empty_mass + casing) else fail FlightError.intractable,
+    diameter: @diameter,
+    propellant: Positive.of(motor.header.propellant_kg * 1000.0) else fail FlightError.intractable,
+    curve: motor.curve,
+  }
+}
+
+// Returns the number that the flyer sees. This goes through the text, since `round_to` can differ
+// from `to_fixed` near a tie.
+pub fn as_printed(number: F64) -> NonNegative {
+  printed = number.to_fixed(1).to_float() else fail FlightError.intractable
+  NonNegative.of(printed) else fail FlightError.intractable
+}

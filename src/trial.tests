@@ -1,0 +1,87 @@
+import ./helpers { motor_of, usual_setup }
+
+fn c6(delays: Str = "3-5-7") -> Motor { motor_of("C6 18 70 {delays} 0.011 0.023 Example") }
+
+fn values_of(setup: Setup, motor: Motor) -> Values {
+  run(setup, motor).values else panic("this motor flies")
+}
+
+test "a motor that suits has the plan that it would get by itself" {
+  trial = run(usual_setup, c6())
+  expect trial.values == Values {
+    smaller_apogee: 258.6,
+    larger_apogee: 289.2,
+    coasts: Coasts { low_drag: 5.717, high_drag: 5.231 },
+    rod_speed: 16.2,
+    delay: 5,
+  }
+
+  :suits(request, planned) = trial.note else panic("it suits")
+  expect request.rocket.dry_mass.is_near(70.0, 1e-12)
+  expect request.rocket.propellant.is_near(11.0, 1e-12)
+  expect planned == plan.make(request)
+}
+
+test "a value that's printed the same as its limit passes" {
+  // Before it's rounded, the apogee is 289.222 m.
+  exact = Setup { ..usual_setup, mount: 18.0, least_rod_speed: 16.2, ceiling: 289.2 }
+  expect run(exact, c6()).note is :suits(_, _)
+  expect run(Setup { ..exact, mount: 17.999 }, c6()).note == :too_wide
+  expect run(Setup { ..exact, least_rod_speed: 16.200_001 }, c6()).note == :too_slow
+  expect run(Setup { ..exact, ceiling: 289.199_999 }, c6()).note == :above_ceiling
+}
+
+test "the note is the first that applies" {
+  fast = motor_of("H160 29 194 P 0.062 0.1 Example", "0.02 160\n0.8 160\n0.82 0")
+  var setup = Setup { ..usual_setup, empty_mass: 1e5, least_rod_speed: 99.0, ceiling: 1.0 }
+  expect run(setup, fast) == Trial { title: "Example H160", values: none, note: :too_wide }
+  setup.mount = 29.0
+  expect run(setup, fast) == Trial { title: "Example H160", values: none, note: :stays_on_pad }
+  setup.empty_mass = 58.0
+  expect run(Setup { ..setup, diameter: 1e300 }, fast)
+    == Trial { title: "Example H160", values: none, note: :intractable }
+  expect run(setup, fast).note == :too_slow
+  setup.least_rod_speed = 15.0
+  expect run(setup, fast).note == :too_fast
+  expect run(setup, c6("P")).note == :above_ceiling
+  setup.ceiling = none
+  expect run(setup, c6("P")).note == :plugged
+  expect run(setup, c6("3-P")).note == :no_delay_fits
+}
+
+test "a motor whose masses overflow can't be worked out" {
+  masses = each("0.011 1e306", "1e306 1e306")
+  expect run(usual_setup, motor_of("C6 18 70 5 {masses} Example")).note == :intractable
+}
+
+test "the speed off the rod is the slower end's, and is 0 if either end never gets there" {
+  speed = values_of(Setup { ..usual_setup, rod: 100.0 }, c6()).rod_speed
+  (low, high) = (DragRange { low: 0.7, high: 0.7 }, DragRange { low: 0.9, high: 0.9 })
+  expect speed == values_of(Setup { ..usual_setup, rod: 100.0, drag: high }, c6()).rod_speed
+  expect speed < values_of(Setup { ..usual_setup, rod: 100.0, drag: low }, c6()).rod_speed
+  expect values_of(Setup { ..usual_setup, rod: 270.0 }, c6()).rod_speed == 0.0
+}
+
+test "the ceiling holds where more drag makes the higher flight" {
+  // With no drag, the first hop is just high enough to end in a crash.
+  points = "0 4.966\n0.1 4.966\n0.1001 0\n2 0\n2.5 10\n3 0"
+  motor = motor_of("X 18 70 P 1e-12 1e-12 Example", points)
+  setup = Setup {
+    ..usual_setup,
+    empty_mass: 100.0,
+    drag: DragRange { low: 0.0, high: 20.0 },
+    rod: 0.5,
+    least_rod_speed: 1.0,
+    ceiling: 10.0,
+  }
+
+  expect values_of(setup, motor).smaller_apogee == 1.0
+  expect run(setup, motor).note == :above_ceiling
+}
+
+test "a number is rounded as it's printed, even near a tie" (hundredths: u32) {
+  number = F64(hundredths) / 100.0
+  expect as_printed(number).to_fixed(1) == number.to_fixed(1)
+  expect as_printed(number).is_near(number, 0.050_001)
+  expect [0.15, 0.25, 0.35, 0.45].map(tie => F64(as_printed(tie))) == [0.1, 0.3, 0.3, 0.5]
+}
