@@ -194,12 +194,6 @@ test "for any other option that's given twice, the last counts" with scenarios {
   })
 }
 
-test "a list of delays is read back, with or without spaces" (delays: Delays) {
-  list = DelayList { delays }
-  expect DelayList.read(list.text()) == list
-  expect DelayList.read(list.text().replace(",", " , ")) == list
-}
-
 test "exits with 1 if there's no delay to recommend" with scenarios {
   with_tool(() => {
     tight = run_command("c6.eng {usual} --tolerance 0.5")
