@@ -1,29 +1,115 @@
-// The command's options.
+// The command's options, and its two forms.
 import cli
 import ./delay { Delays, Seconds, Span }
+import ./flight { usual_rod }
 import ./motion { Positive }
+import ./plan { DragRange }
 import ./thrust { NonNegative }
+import ./trial { Setup }
 
-// Predicts a model rocket's apogee, and picks an ejection delay.
-pub data Options {
-  curve: cli.File,  // the thrust curve: seconds and newtons on each line, or a RASP .eng file
-  dry_mass: Positive,  // all that's left at burnout, including the motor's casing
-  diameter: Positive,  // of the body, where it's widest
-  propellant: Positive,  // the mass that burns
-  drag: (NonNegative, NonNegative),  // the range of the drag coefficient
-  delays: DelayLists,  // the delays that the motor can have, such as 3,5,7
+// Predicts a model rocket's apogee, and picks an ejection delay or a motor.
+//
+// To plan a flight on one motor:
+//   apogee CURVE --dry-mass GRAMS --diameter MM --propellant GRAMS --drag LOW HIGH --delays SECONDS
+// To compare motors:
+//   apogee FILE... --empty-mass GRAMS --diameter MM --drag LOW HIGH
+pub data Arguments {
+  files: List<cli.File>,  // RASP .eng files. A CURVE may also be just seconds and newtons
+  diameter: Positive?,  // of the body, where it's widest
+  drag: (NonNegative, NonNegative)?,  // the range of the drag coefficient
   tolerance: Span = 1,  // how far from apogee the charge may fire
-} where drag.0 <= drag.1, "--drag takes the lower coefficient first"
-
-Options is cli.Cli {
-  curve as "CURVE",
-  dry_mass as "--dry-mass GRAMS",
-  diameter as "--diameter MM",
-  propellant as "--propellant GRAMS",
-  drag as "--drag LOW HIGH",
-  delays as "--delays SECONDS",
-  tolerance as "--tolerance SECONDS"
+  dry_mass: Positive?,  // to plan: all that's left at burnout, including the motor's casing
+  propellant: Positive?,  // to plan: the mass that burns
+  delays: List<DelayList>,  // to plan: the delays that the motor can have, such as 3,5,7
+  empty_mass: Positive?,  // to compare: the rocket without a motor
+  mount: Positive?,  // to compare: the widest motor that goes in (the diameter by default)
+  rod: Positive?,  // to compare: the launch rod's length (1 by default)
+  rod_speed: Positive?,  // to compare: the least safe speed off the rod, in m/s (15 by default)
+  ceiling: Positive?,  // to compare: the highest allowed apogee (none by default)
 }
+
+pub Arguments is cli.Cli {
+  files as "FILE",
+  diameter as "--diameter MM",
+  drag as "--drag LOW HIGH",
+  tolerance as "--tolerance SECONDS",
+  dry_mass as "--dry-mass GRAMS",
+  propellant as "--propellant GRAMS",
+  delays as "--delays SECONDS",
+  empty_mass as "--empty-mass GRAMS",
+  mount as "--mount MM",
+  rod as "--rod METERS",
+  rod_speed as "--rod-speed SPEED",
+  ceiling as "--ceiling METERS"
+}
+
+pub type Form = plan(Options) | compare(List<cli.File>, Setup)
+
+// What it takes to plan a flight on one motor.
+pub data Options {
+  curve: cli.File,
+  dry_mass: Positive,
+  diameter: Positive,
+  propellant: Positive,
+  drag: DragRange,
+  delays: DelayLists,
+  tolerance: Span,
+}
+
+const usual_rod_speed: Positive = 15.0  // m/s
+
+// Which options are needed or refused depends on the form, so `cli.read` can't check that.
+pub fn Arguments.form(self) -> Form {
+  empty_mass = @empty_mass else return :plan(@options())
+  if @dry_mass is not none { fail refusal("--dry-mass can't be used with --empty-mass") }
+  if @propellant is not none { fail refusal("--propellant can't be used with --empty-mass") }
+  if not @delays.is_empty() { fail refusal("--delays can't be used with --empty-mass") }
+
+  diameter = @diameter else fail refusal("--diameter is needed")
+  setup = Setup {
+    empty_mass,
+    diameter,
+    drag: @drag_range(),
+    tolerance: @tolerance,
+    mount: @mount else diameter,
+    rod: @rod else usual_rod,
+    least_rod_speed: @rod_speed else usual_rod_speed,
+    ceiling: @ceiling,
+  }
+
+  if @files.is_empty() {
+    fail refusal("too few arguments for FILE: expected at least 1")
+  }
+
+  :compare(@files, setup)
+}
+
+fn Arguments.options(self) -> Options {
+  if @mount is not none { fail refusal("--mount can only be used with --empty-mass") }
+  if @rod is not none { fail refusal("--rod can only be used with --empty-mass") }
+  if @rod_speed is not none {
+    fail refusal("--rod-speed can only be used with --empty-mass")
+  }
+
+  if @ceiling is not none { fail refusal("--ceiling can only be used with --empty-mass") }
+  if @files.size > 1 { fail refusal("too many arguments for CURVE: expected 1") }
+
+  dry_mass = @dry_mass else fail refusal("--dry-mass is needed")
+  diameter = @diameter else fail refusal("--diameter is needed")
+  propellant = @propellant else fail refusal("--propellant is needed")
+  drag = @drag_range()
+  delays = DelayLists.of(@delays) else fail refusal("--delays is needed")
+  curve = @files.first() else fail refusal("too few arguments for CURVE: expected 1")
+  Options { curve, dry_mass, diameter, propellant, drag, delays, tolerance: @tolerance }
+}
+
+fn Arguments.drag_range(self) -> DragRange {
+  (low, high) = @drag else fail refusal("--drag is needed")
+  if low > high { fail refusal("--drag takes the lower coefficient first") }
+  DragRange { low, high }
+}
+
+fn refusal(message: LogLine) -> cli.Error { cli.invalid("apogee", message) }
 
 // There's one for each use of `--delays`.
 type DelayLists = List<DelayList> where it.size > 0

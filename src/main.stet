@@ -1,34 +1,49 @@
-// The `apogee` command. It reads the command line and the thrust curve, and prints the plan.
+// The `apogee` command. It reads the command line and the motors, and prints a plan or a
+// comparison.
 must not panic
 
 import cli
 import io
 import system
-import ./command_line { Options, all_delays }
+import ./command_line { Arguments, Options, all_delays }
+import ./comparison
+import ./comparison_report
 import ./curve_file
 import ./delay
 import ./motion { Rocket }
-import ./plan { DragRange, Request }
+import ./motor_file { Motor }
+import ./plan { Request }
 import ./report
+import ./trial { Setup }
 
-// So the claims on `run` cover all that's printed, apart from the help.
-claim never uses Stdout except [run, cli.read, cli.report]
+// So the claims on `run` and `compare` cover all that's printed, apart from the help.
+claim never uses Stdout except [run, compare, cli.read, cli.report]
 
-table Outcome | exit_code: u8 {
-  recommended | 0
-  no_delay    | 1
-  bad_input   | 2
-  output_lost | 3
+table Outcome  | exit_code: u8 {
+  recommended  | 0
+  nothing_fits | 1
+  bad_input    | 2
+  output_lost  | 3
 }
 
 type Failure { outcome: Outcome, message: Text }
+
+fn read_file(file: cli.File) -> List<u8> {
+  io.reader(file.path()).read_all() catch e { fail Failure { outcome: :bad_input, message: "{e}" } }
+}
+
+fn print(output: Str) {
+  io.with_stdout(add => add(output)) catch e {
+    fail Failure { outcome: :output_lost, message: "the output is incomplete: {e.text()}" }
+  }
+}
 
 fn read_request(options: Options) -> Request {
   claim if succeeds {
     result.rocket.dry_mass == options.dry_mass
       and result.rocket.diameter == options.diameter
       and result.rocket.propellant == options.propellant
-      and (result.drag.low, result.drag.high) == options.drag
+      and result.drag == options.drag
       and result.delays == all_delays(options.delays)
       and result.tolerance == options.tolerance
   }
@@ -40,10 +55,7 @@ fn read_request(options: Options) -> Request {
     }
   }
 
-  contents = io.reader(options.curve.path()).read_all() catch e {
-    fail Failure { outcome: :bad_input, message: "{e}" }
-  }
-
+  contents = read_file(options.curve)
   curve = curve_file.parse(contents) catch e {
     fail Failure { outcome: :bad_input, message: "{options.curve.text()}: {e.message()}" }
   }
@@ -55,7 +67,7 @@ fn read_request(options: Options) -> Request {
       propellant: options.propellant,
       curve,
     },
-    drag: DragRange { low: options.drag.0, high: options.drag.1 },
+    drag: options.drag,
     delays: all_delays(options.delays),
     tolerance: options.tolerance,
   }
@@ -69,7 +81,11 @@ fn run(options: Options) -> Outcome {
         and plan.make(request) returns planned
         and io.printed() == report.write(request, planned).bytes
         and result
-          == if planned.advice is :recommend(_) { Outcome.recommended } else { Outcome.no_delay }
+          == if planned.advice is :recommend(_) {
+            Outcome.recommended
+          } else {
+            Outcome.nothing_fits
+          }
     }
   }
 
@@ -86,32 +102,54 @@ fn run(options: Options) -> Outcome {
   request = read_request(options)
   planned = plan.make(request) catch e {
     outcome: Outcome = match e {
-      :stays_on_pad => :no_delay
+      :stays_on_pad => :nothing_fits
       :intractable => :bad_input
     }
 
     fail Failure { outcome, message: e.message }
   }
 
-  io.with_stdout(add => add(report.write(request, planned))) catch e {
-    fail Failure { outcome: :output_lost, message: "the output is incomplete: {e.text()}" }
+  print(report.write(request, planned))
+  if planned.advice is :recommend(_) { :recommended } else { :nothing_fits }
+}
+
+fn read_motors(files: [cli.File]) -> List<Motor> {
+  var motors = List<Motor>()
+  for file in files {
+    contents = read_file(file)
+    found = motor_file.parse(contents) catch e {
+      fail Failure { outcome: :bad_input, message: "{file.text()}: {e.message()}" }
+    }
+
+    motors.append(found)
   }
 
-  if planned.advice is :recommend(_) { :recommended } else { :no_delay }
+  motors
+}
+
+fn compare(files: [cli.File], setup: Setup) -> Outcome {
+  compared = comparison.make(setup, read_motors(files))
+  print(comparison_report.write(compared))
+  if compared.choice is none { :nothing_fits } else { :recommended }
 }
 
 fn main() -> u8 {
   claim run.calls.size <= 1
   claim before run(given) {
-    last cli.read<Options>(_, _, _, _, _) returned read and identical(given, read)
+    last cli.read<Arguments>(_, _, _, _, _) returned read
+      and read.form() returns :plan(options)
+      and identical(given, options)
   }
 
   claim every run(_) returned outcome {
     result == if outcome == :recommended { 0 } else { 1 }
   }
 
-  options = cli.read<Options>("apogee") catch e { return cli.report(e) }
-  outcome = run(options) catch failure {
+  form = cli.read<Arguments>("apogee").form() catch e { return cli.report(e) }
+  outcome = match form {
+    :plan(options) => run(options)
+    :compare(files, setup) => compare(files, setup)
+  } catch failure {
     return io.report(failure.outcome.exit_code, "apogee: {system.unquoted_line(failure.message)}")
   }
 
