@@ -1,23 +1,73 @@
 // Tries each motor, and chooses the one to fly.
 import ./motor_file { Motor }
 import ./plan { Plan, Request }
+import ./thrust { NonNegative }
 import ./trial { Setup, Trial }
 
 pub data Comparison { trials: List<Trial>, choice: Choice? }
 
 // The motor to fly. The index is its place among the trials.
-pub data Choice { index: Size, title: Text, smaller_apogee: F64, request: Request, plan: Plan }
+pub data Choice {
+  index: Size,
+  title: Text,
+  smaller_apogee: NonNegative,
+  request: Request,
+  plan: Plan,
+}
 
 pub fn make(setup: Setup, motors: [Motor]) -> Comparison {
+  claim terminates
+
+  // Each motor has the trial that it would have alone.
+  claim result.trials.size == motors.size
+  claim every index, motor in motors { identical(result.trials[index], trial.run(setup, motor)) }
+
+  // The harm to avoid: being told to fly an unsafe motor, or that none suits when one does.
+  claim (result.choice is not none) == any motor in motors { trial.is_safe(setup, motor) }
+  claim if result.choice is some(choice) {
+    choice.index < motors.size
+      and trial.is_safe(setup, motors[choice.index])
+      and choice.title == motors[choice.index].header.title
+      and is_best(choice, result.trials)
+  }
+
   trials = motors.map(motor => trial.run(setup, motor))
   choice = choose(trials)
   Comparison { trials, choice }
 }
 
-// Returns the motor that suits whose smaller apogee is highest. A tie goes to the first.
+// Of the motors that suit, the choice is the one whose smaller apogee is highest, or the first of
+// those.
+spec fn is_best(choice: Choice, trials: [Trial]) -> Bool {
+  choice.index < trials.size
+    and choice.title == trials[choice.index].title
+    and trials[choice.index].note is :suits(request, planned)
+    and identical(choice.request, request)
+    and identical(choice.plan, planned)
+    and trials[choice.index].values?.smaller_apogee == choice.smaller_apogee
+    and every index, other in trials {
+      if other.note is :suits(_, _) and other.values is some(values) {
+        values.smaller_apogee < choice.smaller_apogee
+          or (values.smaller_apogee == choice.smaller_apogee and index >= choice.index)
+      }
+    }
+}
+
+spec fn none_suits(trials: [Trial]) -> Bool {
+  every tried in trials { tried.note is not :suits(_, _) or tried.values is none }
+}
+
 fn choose(trials: [Trial]) -> Choice? {
+  claim if result is some(choice) { is_best(choice, trials) } else { none_suits(trials) }
+
   var best: Choice? = none
   for index, tried in trials {
+    invariant if best is some(choice) {
+      is_best(choice, trials[..index])
+    } else {
+      none_suits(trials[..index])
+    }
+
     :suits(request, plan) = tried.note else continue
     values = tried.values else continue
     if best is some(leader) and leader.smaller_apogee >= values.smaller_apogee { continue }

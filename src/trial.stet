@@ -1,6 +1,6 @@
 // Tries one motor in a rocket, and says whether it suits.
 import ./delay { Advice, Coasts, Span, fits }
-import ./flight { FlightError }
+import ./flight { Ascent, FlightError }
 import ./motion { Positive, Rocket }
 import ./motor_file { Motor }
 import ./plan { DragRange, Flights, Plan, Request }
@@ -41,7 +41,56 @@ pub type Note =
   | no_delay_fits
   | suits(Request, Plan)
 
+// All that the flyer asks of a motor.
+pub spec fn is_safe(setup: Setup, motor: Motor) -> Bool {
+  motor.header.diameter <= setup.mount
+    and setup.loaded_with(motor) returns rocket
+    and plan.fly_both(rocket, setup.drag, setup.rod) returns flights
+    and is_within_limits(setup, flights.low_drag)
+    and is_within_limits(setup, flights.high_drag)
+    and motor.header.delays is some(delays)
+    and any offered in delays { fits(offered, flights.coasts, setup.tolerance) }
+}
+
+spec fn is_within_limits(setup: Setup, ascent: Ascent) -> Bool {
+  as_printed(ascent.rod_speed) returns speed
+    and speed >= setup.least_rod_speed
+    and not (ascent.top_speed > 270.0)
+    and as_printed(ascent.apogee.altitude.v) returns apogee
+    and if setup.ceiling is some(ceiling) { apogee <= ceiling }
+}
+
 pub fn run(setup: Setup, motor: Motor) -> Trial {
+  claim terminates
+  claim never panics
+  claim result.title == motor.header.title
+  claim (result.note is :suits(_, _)) == is_safe(setup, motor)
+  claim (result.note is :too_wide) == (motor.header.diameter > setup.mount)
+  claim (result.values is none) == (result.note is :too_wide | :stays_on_pad | :intractable)
+
+  // The values are those of this motor's own flights.
+  claim if result.values is some(values) {
+    setup.loaded_with(motor) returns rocket
+      and plan.fly_both(rocket, setup.drag, setup.rod) returns flights
+      and as_printed(flights.low_drag.apogee.altitude.v) returns low
+      and as_printed(flights.high_drag.apogee.altitude.v) returns high
+      and values.smaller_apogee == min(low, high)
+      and values.larger_apogee == max(low, high)
+      and values.coasts == flights.coasts
+  }
+
+  // The plan is for this motor, and recommends the delay that's in its values.
+  claim if result.note is :suits(request, planned) {
+    identical(request.rocket, setup.loaded_with(motor))
+      and request.drag == setup.drag
+      and request.tolerance == setup.tolerance
+      and motor.header.delays == request.delays
+      and identical(planned.flights, plan.fly_both(request.rocket, setup.drag, setup.rod))
+      and planned.advice == delay.choose(request.delays, planned.flights.coasts, setup.tolerance)
+      and planned.advice is :recommend(chosen)
+      and result.values?.delay == chosen
+  }
+
   title = motor.header.title
   if motor.header.diameter > setup.mount { return Trial { title, values: none, note: :too_wide } }
 
@@ -91,6 +140,9 @@ fn fly_motor(setup: Setup, motor: Motor) -> Trial {
 
 // The masses can only be out of range if they overflow.
 pub fn Setup.loaded_with(self, motor: Motor) -> Rocket {
+  // The harm to avoid: a rocket that's lighter with a motor than without.
+  claim if succeeds { result.dry_mass >= @empty_mass }
+
   casing = (motor.header.loaded_kg - motor.header.propellant_kg) * 1000.0
   Rocket {
     dry_mass: Positive.of(@empty_mass + casing) else fail FlightError.intractable,
