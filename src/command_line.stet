@@ -60,6 +60,33 @@ const usual_rod_speed: Positive = 15.0  // m/s
 
 // Which options are needed or refused depends on the form, so `cli.read` can't check that.
 pub fn Arguments.form(self) -> Form {
+  // Each form has the values that were given, and no option is ignored.
+  claim if succeeds and result is :plan(options) {
+    identical(@files, [options.curve])
+      and @dry_mass == options.dry_mass
+      and @diameter == options.diameter
+      and @propellant == options.propellant
+      and @drag == (options.drag.low, options.drag.high)
+      and @delays == options.delays
+      and @tolerance == options.tolerance
+      and [@empty_mass, @mount, @rod, @rod_speed, @ceiling].all(option => option is none)
+  }
+
+  claim if succeeds and result is :compare(files, setup) {
+    identical(@files, files)
+      and @empty_mass == setup.empty_mass
+      and @diameter == setup.diameter
+      and @drag == (setup.drag.low, setup.drag.high)
+      and @tolerance == setup.tolerance
+      and setup.mount == (@mount else setup.diameter)
+      and setup.rod == (@rod else 1.0)
+      and setup.least_rod_speed == (@rod_speed else 15.0)
+      and setup.ceiling == @ceiling
+      and @dry_mass is none
+      and @propellant is none
+      and @delays.is_empty()
+  }
+
   empty_mass = @empty_mass else return :plan(@options())
   if @dry_mass is not none { fail refusal("--dry-mass can't be used with --empty-mass") }
   if @propellant is not none { fail refusal("--propellant can't be used with --empty-mass") }

@@ -4,7 +4,15 @@ import ./comparison { Comparison }
 import ./report
 import ./trial { Note, Trial, Values }
 
-pub fn write(compared: Comparison) -> Text { "{motor_table(compared)}\n{verdict(compared)}" }
+pub fn write(compared: Comparison) -> Text {
+  claim match compared.choice {
+    some(choice) =>
+      result.ends_with("\nFly the {choice.title}.\n{report.write(choice.request, choice.plan)}")
+    none => result.ends_with("\nNo motor suits this rocket.\n")
+  }
+
+  "{motor_table(compared)}\n{verdict(compared)}"
+}
 
 fn verdict(compared: Comparison) -> Text {
   choice = compared.choice else return "No motor suits this rocket.\n"

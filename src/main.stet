@@ -128,20 +128,44 @@ fn read_motors(files: [cli.File]) -> List<Motor> {
 }
 
 fn compare(files: [cli.File], setup: Setup) -> Outcome {
+  // All that's printed is the comparison of the motors that were read, and the outcome says whether
+  // any is safe to fly.
+  claim if succeeds {
+    any read_motors(given) returned motors {
+      identical(given, files)
+        and io.printed() == comparison_report.write(comparison.make(setup, motors)).bytes
+        and (result == :recommended) == any motor in motors { trial.is_safe(setup, motor) }
+    }
+  }
+
+  // A mistake in any file leaves no output.
+  claim before print(_) { read_motors(_) returned _ }
+
   compared = comparison.make(setup, read_motors(files))
   print(comparison_report.write(compared))
   if compared.choice is none { :nothing_fits } else { :recommended }
 }
 
 fn main() -> u8 {
-  claim run.calls.size <= 1
+  claim run.calls.size + compare.calls.size <= 1
   claim before run(given) {
     last cli.read<Arguments>(_, _, _, _, _) returned read
       and read.form() returns :plan(options)
       and identical(given, options)
   }
 
+  claim before compare(given_files, given_setup) {
+    last cli.read<Arguments>(_, _, _, _, _) returned read
+      and read.form() returns :compare(files, setup)
+      and identical(given_files, files)
+      and identical(given_setup, setup)
+  }
+
   claim every run(_) returned outcome {
+    result == if outcome == :recommended { 0 } else { 1 }
+  }
+
+  claim every compare(_, _) returned outcome {
     result == if outcome == :recommended { 0 } else { 1 }
   }
 

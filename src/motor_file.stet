@@ -35,8 +35,14 @@ pub fn BadFile.message(self) -> Text {
 }
 
 pub fn parse(contents: [u8]) -> List<Motor> {
+  // The harm to avoid: leaving a motor out of the comparison.
+  claim if succeeds { result.size == header_count(lines_of(contents)) }
+
   var motors = List<Motor>(), current: Draft? = none
-  for index, line in lines_of(contents) {
+  lines = lines_of(contents)
+  for index, line in lines {
+    invariant motors.size + (if current is none { 0 } else { 1 }) == header_count(lines[..index])
+
     line_number = index + 1
     words = words_of(line)
     if words.is_empty() { continue }
@@ -55,6 +61,8 @@ pub fn parse(contents: [u8]) -> List<Motor> {
   motors.push(last.finish())
   motors
 }
+
+spec fn header_count(lines: [[u8]]) -> Int { lines.count(line => is_header(words_of(line))) }
 
 // A motor whose points are still being read. The line is its header's.
 type Draft { header: Header, line_number: Int, readings: Readings }
