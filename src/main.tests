@@ -656,3 +656,51 @@ test "a file that's missing, or has no motor, ends a comparison" with scenarios 
       == CommandResult { exit_code: 2, stderr: "apogee: {message}\n" }
   })
 }
+
+// Every mass is a whole number of grams, so that the old form can be given the same ones.
+data Candidate { points: Points, propellant: Grams, casing: Grams, delays: WholeDelays }
+
+table Points | text: Str {
+  a8         | a8_points
+  b6         | b6_points
+  c6         | c6_points
+  d12        | d12_points
+}
+
+type Grams = Int where 1 <= it <= 20
+type Candidates = List<Candidate> where 1 <= it.size <= 4
+
+fn Candidate.file(self) -> Text {
+  delays = @delays.map(seconds => "{seconds}").join("-")
+  masses = "{@propellant}e-3 {@propellant + @casing}e-3"
+  "{@points.name} 18 70 {delays} {masses} Example\n{@points.text}\n"
+}
+
+fn Candidate.options(self) -> Text {
+  delays = @delays.map(seconds => "{seconds}").join(",")
+  "--dry-mass {40 + @casing} --propellant {@propellant} --delays {delays}"
+}
+
+test "each row is the same as for that motor alone, and the best has the old form's report" (
+  candidates: Candidates,
+) with scenarios {
+  set_time_limit(120s)
+  rocket = "--diameter 25 --drag 0.7 0.9 --tolerance 1.5"
+  with_tool(() => {
+    scenarios.write_file("all.eng", candidates.map(candidate => candidate.file()).join(""))
+    together = run_command("all.eng --empty-mass 40 {rocket}")
+    rows = together.stdout.lines()[1..=candidates.size].map(line => line.words().list().join(" "))
+    expect rows.count(row => row.ends_with("best")) == if together.exit_code == 0 { 1 } else { 0 }
+
+    for index, candidate in candidates {
+      scenarios.write_file("one.eng", candidate.file())
+      alone =
+        run_command("one.eng --empty-mass 40 {rocket}").stdout.lines()[1].words().list().join(" ")
+      expect alone == rows[index].replace("suits", "best")
+      if rows[index].ends_with("best") {
+        planned = run_command("one.eng {candidate.options()} {rocket}").stdout
+        expect together.stdout.ends_with("\n\nFly the Example {candidate.points.name}.\n{planned}")
+      }
+    }
+  })
+}

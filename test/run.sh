@@ -61,10 +61,25 @@ printf '0.25 12\n1e9 12\n' > endless
 expect_exit 2 "$PROGRAM" endless $rocket
 expect_text err 'too long or too violent'
 
+# Among a thousand heavier motors, the one with a million points is the best, with the same report.
+empty_rocket='--empty-mass 58 --diameter 25 --drag 0.7 0.9 --tolerance 1.5 --rod-speed 10'
+{ echo 'Many 18 70 3-5-7 0.011 0.023 Example'; cat many; } > many.eng
+awk 'BEGIN {
+  for (i = 1; i <= 1000; i++) printf "M%d 18 70 5 0.011 0.043 Example\n0.25 12\n2 0\n", i
+}' > box.eng
+expect_exit 0 "$PROGRAM" box.eng many.eng $empty_rocket
+[ "$(grep -c ' suits$' out)" = 1000 ]
+sed '1,/^Fly the Example Many\.$/d' out | diff expected -
+
 if [ -w /dev/full ]; then
   expect_exit 3 sh -c '"$@" > /dev/full' sh "$PROGRAM" few $rocket
+  expect_text err 'the output is incomplete'
+
+  head -n 3 box.eng > one.eng
+  expect_exit 3 sh -c '"$@" > /dev/full' sh "$PROGRAM" one.eng $empty_rocket
   expect_text err 'the output is incomplete'
 fi
 
 expect_exit 0 "$PROGRAM" --help
 expect_text out usage
+expect_text out 'apogee FILE... --empty-mass'
