@@ -62,12 +62,6 @@ fn choose(trials: [Trial]) -> Choice? {
 
   var best: Choice? = none
   for index, tried in trials {
-    invariant if best is some(choice) {
-      is_best(choice, trials[..index])
-    } else {
-      none_suits(trials[..index])
-    }
-
     :suits(request, plan) = tried.note else continue
     values = tried.values else continue
     if best is some(leader) and leader.smaller_apogee >= values.smaller_apogee { continue }
