@@ -114,6 +114,11 @@ fn run(options: Options) -> Outcome {
 }
 
 fn read_motors(files: [cli.File]) -> List<Motor> {
+  // The harm to avoid: passing over a file that has a mistake.
+  claim if succeeds {
+    motor_file.parse.calls.size == files.size and motor_file.parse never failed
+  }
+
   var motors = List<Motor>()
   for file in files {
     contents = read_file(file)
