@@ -1,7 +1,10 @@
 # Notes
 
 ## Open questions
-None.
+- What should `--early` do if the longest delay that isn't late misses the tolerance, but a late one
+  fits? With ideal delays of 5.717 s and 5.458 s, and delays of 4 and 6 s, its ticket asks for 4 s,
+  which is 1.717 s early. Rule 2 forbids that, and rule 3 forbids giving none. So for now I'm given
+  the same as without `--early`, which is 6 s. With `--tolerance 2`, I'm given 4 s.
 
 ## Rules that must always hold
 1. The delay that I'm told to use is one of those that I supplied.
@@ -21,13 +24,18 @@ None.
 12. If any motor does all that, I'm given the highest: the one whose smaller apogee is highest, or
     the first given in a tie.
 13. A motor's values never depend on the other motors.
+14. `--early` never gives me a longer delay than I'd get without it, and changes no apogee, time or
+    speed.
 
 ## Other rules
 - Only the two ends of the drag range have to fit, so only they are flown.
 - The flyer states the tolerance in seconds, and it's 1 by default. Times are judged as they're
   printed, to the millisecond.
-- If two delays miss by the same amount, the shorter is recommended. A miss that equals the tolerance
+- If two delays miss by the same amount, the shorter is the closer. A miss that equals the tolerance
   qualifies.
+- With `--early`, I'm given the longest delay that qualifies and isn't late, or the closest that
+  qualifies if there's no such delay. A delay is late if it's longer than either ideal delay.
+- If no delay qualifies, "The best misses by" is about the closest, even with `--early`.
 - The table marks each delay that qualifies with "fits", so it always agrees with the verdict.
 - A delay that may fire after landing is still recommended. It comes with a warning if, at either
   end of the drag range, a fall from apogee without drag would be over when the charge fires.
