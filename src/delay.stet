@@ -16,6 +16,9 @@ pub data Coasts { low_drag: Time, high_drag: Time }
 // The delays that are within tolerance at both ends. There are none if `shortest > longest`.
 pub data Window { shortest: Seconds, longest: Seconds }
 
+// Which delay the flyer wants, of those that fit.
+pub type Aim = closest | early
+
 pub type Advice = recommend(Span) | none_fits(Reason)
 
 pub type Reason =
@@ -28,6 +31,10 @@ pub type Reason =
 pub spec fn fits(delay: Span, coasts: Coasts, tolerance: Span) -> Bool {
   -tolerance <= delay - coasts.low_drag <= tolerance
     and -tolerance <= delay - coasts.high_drag <= tolerance
+}
+
+spec fn is_late(delay: Span, coasts: Coasts) -> Bool {
+  delay > coasts.low_drag or delay > coasts.high_drag
 }
 
 // Returns how far from apogee the charge fires, at the end of the drag range where that's worse.
@@ -60,13 +67,15 @@ pub fn Coasts.closest(self, delays: Delays) -> Span {
   delays.min_by(delay => (@miss(delay), delay)) else panic("there's at least one delay")
 }
 
-pub fn choose(delays: Delays, coasts: Coasts, tolerance: Span) -> Advice {
+fn Coasts.longest_not_late(self, delays: Delays) -> Span? {
+  delays.filter(delay => delay <= min(@low_drag, @high_drag)).max()
+}
+
+// The tolerance comes before the aim, so a late delay is still recommended if no other fits.
+pub fn choose(delays: Delays, coasts: Coasts, tolerance: Span, aim: Aim) -> Advice {
   claim (result is :recommend(_)) == any delay in delays { fits(delay, coasts, tolerance) }
   claim if result is :recommend(chosen) { delays.has(chosen) and fits(chosen, coasts, tolerance) }
-  claim if result is :recommend(chosen) {
-    every delay in delays { (coasts.miss(chosen), chosen) <= (coasts.miss(delay), delay) }
-  }
-
+  claim if result is :recommend(chosen) { is_preferred(chosen, delays, coasts, tolerance, aim) }
   claim if result is :none_fits(reason) { is_true(reason, delays, coasts, tolerance) }
 
   // The harm to avoid: wherever apogee really falls between the two ends, the charge is near it.
@@ -76,6 +85,12 @@ pub fn choose(delays: Delays, coasts: Coasts, tolerance: Span) -> Advice {
         coast - tolerance <= chosen <= coast + tolerance
       }
     }
+  }
+
+  if aim == :early
+      and coasts.longest_not_late(delays) is some(early)
+      and coasts.miss(early) <= tolerance {
+    return :recommend(early)
   }
 
   closest = coasts.closest(delays)
@@ -95,6 +110,23 @@ pub fn choose(delays: Delays, coasts: Coasts, tolerance: Span) -> Advice {
       :window_between_delays
     }
   )
+}
+
+// If the aim is early and some delay fits without being late, the choice is the longest that isn't
+// late. Otherwise it's the closest, or the shorter in a tie.
+spec fn is_preferred(
+  chosen: Span,
+  delays: Delays,
+  coasts: Coasts,
+  tolerance: Span,
+  aim: Aim,
+) -> Bool {
+  if aim == :early
+      and delays.any(delay => fits(delay, coasts, tolerance) and not is_late(delay, coasts)) {
+    not is_late(chosen, coasts) and delays.all(delay => delay <= chosen or is_late(delay, coasts))
+  } else {
+    every delay in delays { (coasts.miss(chosen), chosen) <= (coasts.miss(delay), delay) }
+  }
 }
 
 // What each reason tells the flyer.

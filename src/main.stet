@@ -70,6 +70,7 @@ fn read_request(options: Options) -> Request {
     drag: options.drag,
     delays: all_delays(options.delays),
     tolerance: options.tolerance,
+    aim: :closest,
   }
 }
 

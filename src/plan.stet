@@ -1,13 +1,13 @@
 // Flies the rocket at both ends of its drag range, and chooses a delay for those two flights.
 import ./air { gravity }
-import ./delay { Advice, Coasts, Delays, Seconds, Span, Time, fits }
+import ./delay { Advice, Aim, Coasts, Delays, Seconds, Span, Time, fits }
 import ./flight { Apogee, Ascent, FlightError, fly, usual_rod }
 import ./motion { Positive, Rocket }
 import ./thrust { NonNegative }
 
 pub data DragRange { low: NonNegative, high: NonNegative } where low <= high
 
-pub data Request { rocket: Rocket, drag: DragRange, delays: Delays, tolerance: Span }
+pub data Request { rocket: Rocket, drag: DragRange, delays: Delays, tolerance: Span, aim: Aim }
 
 // The flights at the two ends of the drag range.
 pub data Flights { low_drag: Ascent, high_drag: Ascent, coasts: Coasts }
@@ -54,7 +54,8 @@ pub fn make(request: Request) -> Plan {
   claim if fly_both(request.rocket, request.drag) returns _ { succeeds }
 
   claim if succeeds {
-    result.advice == delay.choose(request.delays, result.flights.coasts, request.tolerance)
+    result.advice
+      == delay.choose(request.delays, result.flights.coasts, request.tolerance, request.aim)
   }
 
   claim if succeeds and result.advice is :recommend(chosen) {
@@ -67,7 +68,8 @@ pub fn make(request: Request) -> Plan {
   }
 
   flights = fly_both(request.rocket, request.drag)
-  Plan { flights, advice: delay.choose(request.delays, flights.coasts, request.tolerance) }
+  advice = delay.choose(request.delays, flights.coasts, request.tolerance, request.aim)
+  Plan { flights, advice }
 }
 
 // In meters per second. Nearer to the speed of sound, the drag coefficient isn't constant.

@@ -1,6 +1,6 @@
 // Words a plan for the flyer.
 import unicode
-import ./delay { Coasts, Delays, Reason, Seconds, Span, Time, fits }
+import ./delay { Aim, Coasts, Delays, Reason, Seconds, Span, Time, fits }
 import ./motion { Tracked }
 import ./plan { Plan, Request }
 
@@ -62,10 +62,12 @@ fn delay_rows(delays: Delays, coasts: Coasts, tolerance: Span) -> List<List<Text
   claim every offered in delays { result.has(delay_row(offered, coasts, tolerance)) }
 
   // The harm to avoid: a table that disagrees with the verdict.
-  claim match delay.choose(delays, coasts, tolerance) {
-    :recommend(chosen) =>
-      result.any(cells => cells.first() == "{digits(chosen)} s delay" and cells.has("fits"))
-    :none_fits(_) => result.all(cells => not cells.has("fits"))
+  claim every aim: Aim {
+    match delay.choose(delays, coasts, tolerance, aim) {
+      :recommend(chosen) =>
+        result.any(cells => cells.first() == "{digits(chosen)} s delay" and cells.has("fits"))
+      :none_fits(_) => result.all(cells => not cells.has("fits"))
+    }
   }
 
   var distinct = delays.sorted()

@@ -8,11 +8,12 @@ fn report_on(
   coasts: Coasts,
   tolerance: Span = 1,
   top_speeds: (F64, F64) = (80.0, 70.0),
+  aim: Aim = :closest,
 ) -> Text {
   curve = curve_of([(0.5, 10.0), (2.0, 0.0)])
   rocket = Rocket { dry_mass: 80.0, diameter: 25.0, propellant: 11.0, curve }
   write(
-    Request { rocket, drag: plan.DragRange { low: 0.6, high: 0.9 }, delays, tolerance },
+    Request { rocket, drag: plan.DragRange { low: 0.6, high: 0.9 }, delays, tolerance, aim },
     Plan {
       flights: plan.Flights {
         low_drag: Ascent {
@@ -33,7 +34,7 @@ fn report_on(
         },
         coasts,
       },
-      advice: delay.choose(delays, coasts, tolerance),
+      advice: delay.choose(delays, coasts, tolerance, aim),
     },
   )
 }
@@ -88,6 +89,14 @@ test "the warning also comes if only the low-drag flight may have landed" {
   coasts = Coasts { low_drag: 4, high_drag: 6 }
   expect report_on([11.141], coasts, 8).ends_with(low_flight_warning)
   expect not report_on([11.14], coasts, 8).contains("Warning")
+}
+
+test "the warning about a low flight goes by the delay that's recommended" {
+  // The closer delay fires 6.6 s after the lower flight's apogee.
+  coasts = Coasts { low_drag: 12, high_drag: 4.6 }
+  expect report_on([4, 11.2], coasts, 8).ends_with(low_flight_warning)
+  expect report_on([4, 11.2], coasts, 8, aim: :early).lines().last()
+    == "Use the 4 s delay. It fires within 8 s of apogee, and the tolerance is 8 s."
 }
 
 test "a climb faster than 270 m/s at either end of the drag range adds just the speed warning" {
@@ -174,9 +183,11 @@ fn plain_ending(
   high: Int,
   tolerance: Int,
   speeds: (Int, Int),
+  aim: Aim,
 ) -> List<Text> {
   var lines: List<Text> = ["Ideal delay {padded(low)} {padded(high)}", ""]
   var best = 0, least_miss = Int.max_value()
+  var early: (Int, Int)? = none
   for offered in Set.of(delays).keys().sorted() {
     miss = max((offered - low).abs(), (offered - high).abs())
     mark = if miss <= tolerance { " fits" } else { "" }
@@ -187,6 +198,8 @@ fn plain_ending(
       best = offered
       least_miss = miss
     }
+
+    if offered <= low and offered <= high and miss <= tolerance { early = (offered, miss) }
   }
 
   var fast = List<Text>()
@@ -206,14 +219,20 @@ fn plain_ending(
       + fast
   }
 
+  (chosen, chosen_miss) = if aim == :early and early is some(found) {
+    found
+  } else {
+    (best, least_miss)
+  }
+
   lines.push(
-    "Use the {short(best)} delay. It fires within {short(least_miss)} of apogee, and the tolerance is {short(tolerance)}."
+    "Use the {short(chosen)} delay. It fires within {short(chosen_miss)} of apogee, and the tolerance is {short(tolerance)}."
   )
 
   lines.append(fast)
 
   // Falls from 250 m and 210 m take just over 7.140 s and 6.544 s.
-  if best - low > 7140 or best - high > 6544 {
+  if chosen - low > 7140 or chosen - high > 6544 {
     lines.push(
       "Warning: the flight is so low that the rocket may hit the ground before the charge fires."
     )
@@ -245,15 +264,18 @@ fn expect_plain_ending(
   tolerance: Int,
   speeds: (Int, Int) = (80, 70),
 ) {
-  lines = report_on(
-    delays.map(ms => Span(Seconds.units(ms))),
-    Coasts { low_drag: Seconds.units(low), high_drag: Seconds.units(high) },
-    Seconds.units(tolerance),
-    (F64(speeds.0), F64(speeds.1)),
-  )
-    .lines()
-    .map(line => line.words().list().join(" "))
-  expect lines[7..] == plain_ending(delays, low, high, tolerance, speeds)
+  for aim in Aim.all {
+    lines = report_on(
+      delays.map(ms => Span(Seconds.units(ms))),
+      Coasts { low_drag: Seconds.units(low), high_drag: Seconds.units(high) },
+      Seconds.units(tolerance),
+      (F64(speeds.0), F64(speeds.1)),
+      aim,
+    )
+      .lines()
+      .map(line => line.words().list().join(" "))
+    expect lines[7..] == plain_ending(delays, low, high, tolerance, speeds, aim)
+  }
 }
 
 test "the delays and the verdict match a plain model" (sample: Sample) {

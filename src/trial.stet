@@ -86,7 +86,8 @@ pub fn run(setup: Setup, motor: Motor) -> Trial {
       and request.tolerance == setup.tolerance
       and motor.header.delays == request.delays
       and identical(planned.flights, plan.fly_both(request.rocket, setup.drag, setup.rod))
-      and planned.advice == delay.choose(request.delays, planned.flights.coasts, setup.tolerance)
+      and planned.advice
+        == delay.choose(request.delays, planned.flights.coasts, setup.tolerance, :closest)
       and planned.advice is :recommend(chosen)
       and result.values?.delay == chosen
   }
@@ -109,7 +110,9 @@ fn fly_motor(setup: Setup, motor: Motor) -> Trial {
   flights = plan.fly_both(rocket, setup.drag, setup.rod)
   low = as_printed(flights.low_drag.apogee.altitude.v)
   high = as_printed(flights.high_drag.apogee.altitude.v)
-  advice = motor.header.delays.map(delays => delay.choose(delays, flights.coasts, setup.tolerance))
+  advice = motor.header.delays.map(
+    delays => delay.choose(delays, flights.coasts, setup.tolerance, :closest)
+  )
   values = Values {
     smaller_apogee: min(low, high),
     larger_apogee: max(low, high),
@@ -129,7 +132,7 @@ fn fly_motor(setup: Setup, motor: Motor) -> Trial {
       (none, _) => :plugged
       (some(_), none) => :no_delay_fits
       (some(delays), some(chosen)) => :suits(
-        Request { rocket, drag: setup.drag, delays, tolerance: setup.tolerance },
+        Request { rocket, drag: setup.drag, delays, tolerance: setup.tolerance, aim: :closest },
         Plan { flights, advice: :recommend(chosen) },
       )
     }
