@@ -1,6 +1,6 @@
 // The command's options, and its two forms.
 import cli
-import ./delay { Delays, Seconds, Span }
+import ./delay { Aim, Delays, Seconds, Span }
 import ./flight { usual_rod }
 import ./motion { Positive }
 import ./plan { DragRange }
@@ -18,6 +18,7 @@ pub data Arguments {
   diameter: Positive?,  // of the body, where it's widest
   drag: (NonNegative, NonNegative)?,  // the range of the drag coefficient
   tolerance: Span = 1,  // how far from apogee the charge may fire
+  early: Bool,  // pick the longest delay that fits and isn't late, if there is one, not the closest
   dry_mass: Positive?,  // to plan: all that's left at burnout, including the motor's casing
   propellant: Positive?,  // to plan: the mass that burns
   delays: List<DelayList>,  // to plan: the delays that the motor can have, such as 3,5,7
@@ -33,6 +34,7 @@ pub Arguments is cli.Cli {
   diameter as "--diameter MM",
   drag as "--drag LOW HIGH",
   tolerance as "--tolerance SECONDS",
+  early as "--early",
   dry_mass as "--dry-mass GRAMS",
   propellant as "--propellant GRAMS",
   delays as "--delays SECONDS",
@@ -54,6 +56,7 @@ pub data Options {
   drag: DragRange,
   delays: DelayLists,
   tolerance: Span,
+  aim: Aim,
 }
 
 const usual_rod_speed: Positive = 15.0  // m/s
@@ -69,6 +72,7 @@ pub fn Arguments.form(self) -> Form {
       and @drag == (options.drag.low, options.drag.high)
       and @delays == options.delays
       and @tolerance == options.tolerance
+      and @early == (options.aim == :early)
       and [@empty_mass, @mount, @rod, @rod_speed, @ceiling].all(option => option is none)
   }
 
@@ -78,6 +82,7 @@ pub fn Arguments.form(self) -> Form {
       and @diameter == setup.diameter
       and @drag == (setup.drag.low, setup.drag.high)
       and @tolerance == setup.tolerance
+      and @early == (setup.aim == :early)
       and setup.mount == (@mount else setup.diameter)
       and setup.rod == (@rod else 1.0)
       and setup.least_rod_speed == (@rod_speed else 15.0)
@@ -98,6 +103,7 @@ pub fn Arguments.form(self) -> Form {
     diameter,
     drag: @drag_range(),
     tolerance: @tolerance,
+    aim: @aim(),
     mount: @mount else diameter,
     rod: @rod else usual_rod,
     least_rod_speed: @rod_speed else usual_rod_speed,
@@ -127,13 +133,26 @@ fn Arguments.options(self) -> Options {
   drag = @drag_range()
   delays = DelayLists.of(@delays) else fail refusal("--delays is needed")
   curve = @files.first() else fail refusal("too few arguments for CURVE: expected 1")
-  Options { curve, dry_mass, diameter, propellant, drag, delays, tolerance: @tolerance }
+  Options {
+    curve,
+    dry_mass,
+    diameter,
+    propellant,
+    drag,
+    delays,
+    tolerance: @tolerance,
+    aim: @aim(),
+  }
 }
 
 fn Arguments.drag_range(self) -> DragRange {
   (low, high) = @drag else fail refusal("--drag is needed")
   if low > high { fail refusal("--drag takes the lower coefficient first") }
   DragRange { low, high }
+}
+
+fn Arguments.aim(self) -> Aim {
+  if @early { :early } else { :closest }
 }
 
 fn refusal(message: LogLine) -> cli.Error { cli.invalid("apogee", message) }

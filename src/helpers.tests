@@ -21,6 +21,7 @@ pub const usual_setup = Setup {
   diameter: 25.0,
   drag: DragRange { low: 0.7, high: 0.9 },
   tolerance: 1,
+  aim: :closest,
   mount: 25.0,
   rod: 1.0,
   least_rod_speed: 15.0,

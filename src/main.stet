@@ -46,6 +46,7 @@ fn read_request(options: Options) -> Request {
       and result.drag == options.drag
       and result.delays == all_delays(options.delays)
       and result.tolerance == options.tolerance
+      and result.aim == options.aim
   }
 
   // A RASP file only leads to a request, and so to a report, if its curve ends at zero thrust.
@@ -70,7 +71,7 @@ fn read_request(options: Options) -> Request {
     drag: options.drag,
     delays: all_delays(options.delays),
     tolerance: options.tolerance,
-    aim: :closest,
+    aim: options.aim,
   }
 }
 

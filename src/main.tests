@@ -315,7 +315,7 @@ test "a reader that goes away ends the tool with 141" with scenarios {
   })
 }
 
-// The rest is about comparing motors.
+// These are about comparing motors.
 const a8_points = "0.04 0.5\n0.22 9.7\n0.30 3.0\n0.67 2.2\n0.73 0"
 const b6_points = "0.05 2.0\n0.20 12.1\n0.30 5.2\n0.80 4.3\n0.86 0"
 const c6_points = "0.05 2.0\n0.20 14.0\n0.30 6.0\n0.45 4.5\n1.80 4.2\n1.86 0.0"
@@ -683,9 +683,10 @@ fn Candidate.options(self) -> Text {
 
 test "each row is the same as for that motor alone, and the best has the old form's report" (
   candidates: Candidates,
+  is_early: Bool,
 ) with scenarios {
   set_time_limit(120s)
-  rocket = "--diameter 25 --drag 0.7 0.9 --tolerance 1.5"
+  rocket = "--diameter 25 --drag 0.7 0.9 --tolerance 1.5" + if is_early { " --early" } else { "" }
   with_tool(() => {
     scenarios.write_file("all.eng", candidates.map(candidate => candidate.file()).join(""))
     together = run_command("all.eng --empty-mass 40 {rocket}")
@@ -702,5 +703,222 @@ test "each row is the same as for that motor alone, and the best has the old for
         expect together.stdout.ends_with("\n\nFly the Example {candidate.points.name}.\n{planned}")
       }
     }
+  })
+}
+
+// The rest is about erring on the early side. On a C6, the ideal delays are 5.717 s and 5.458 s.
+const narrow_rocket = "--dry-mass 70 --diameter 25 --propellant 11 --drag 0.7 0.8"
+
+test "--early recommends the longest delay that isn't late, and not the closest" with scenarios {
+  with_tool(() => {
+    expect run_command("c6.eng {narrow_rocket} --delays 3,4,5,6,7 --early") == CommandResult {
+      stdout: """
+        The motor gives 9.04 Ns, and burns out at 1.860 s.
+
+        Drag coefficient              0.7            0.8
+        Apogee                    289.2 m        272.7 m
+          per +0.1 of drag        -17.8 m        -15.2 m
+        Time to apogee            7.577 s        7.318 s
+          per +0.1 of drag       -0.278 s       -0.242 s
+        Ideal delay               5.717 s        5.458 s
+
+        3 s delay           2.717 s early  2.458 s early
+        4 s delay           1.717 s early  1.458 s early
+        5 s delay           0.717 s early  0.458 s early  fits
+        6 s delay            0.283 s late   0.542 s late  fits
+        7 s delay            1.283 s late   1.542 s late
+
+        Use the 5 s delay. It fires within 0.717 s of apogee, and the tolerance is 1 s.
+
+        """,
+    }
+
+    expect run_command("c6.eng {narrow_rocket} --delays 3,4,5,6,7") == CommandResult {
+      stdout: """
+        The motor gives 9.04 Ns, and burns out at 1.860 s.
+
+        Drag coefficient              0.7            0.8
+        Apogee                    289.2 m        272.7 m
+          per +0.1 of drag        -17.8 m        -15.2 m
+        Time to apogee            7.577 s        7.318 s
+          per +0.1 of drag       -0.278 s       -0.242 s
+        Ideal delay               5.717 s        5.458 s
+
+        3 s delay           2.717 s early  2.458 s early
+        4 s delay           1.717 s early  1.458 s early
+        5 s delay           0.717 s early  0.458 s early  fits
+        6 s delay            0.283 s late   0.542 s late  fits
+        7 s delay            1.283 s late   1.542 s late
+
+        Use the 6 s delay. It fires within 0.542 s of apogee, and the tolerance is 1 s.
+
+        """,
+    }
+  })
+}
+
+test "a delay that equals the ideal delay as printed isn't late" with scenarios {
+  with_tool(() => {
+    expect run_command("--early c6.eng {narrow_rocket} --delays 5.6,5.458 --delays 5,5.459")
+      == CommandResult {
+        stdout: """
+          The motor gives 9.04 Ns, and burns out at 1.860 s.
+
+          Drag coefficient              0.7            0.8
+          Apogee                    289.2 m        272.7 m
+            per +0.1 of drag        -17.8 m        -15.2 m
+          Time to apogee            7.577 s        7.318 s
+            per +0.1 of drag       -0.278 s       -0.242 s
+          Ideal delay               5.717 s        5.458 s
+
+          5 s delay           0.717 s early  0.458 s early  fits
+          5.458 s delay       0.259 s early      at apogee  fits
+          5.459 s delay       0.258 s early   0.001 s late  fits
+          5.6 s delay         0.117 s early   0.142 s late  fits
+
+          Use the 5.458 s delay. It fires within 0.259 s of apogee, and the tolerance is 1 s.
+
+          """,
+      }
+  })
+}
+
+test "if every delay is late, --early gives the usual answer" with scenarios {
+  with_tool(() => {
+    expect run_command("c6.eng {narrow_rocket} --delays 5.5,5.7,7 --early") == CommandResult {
+      stdout: """
+        The motor gives 9.04 Ns, and burns out at 1.860 s.
+
+        Drag coefficient              0.7           0.8
+        Apogee                    289.2 m       272.7 m
+          per +0.1 of drag        -17.8 m       -15.2 m
+        Time to apogee            7.577 s       7.318 s
+          per +0.1 of drag       -0.278 s      -0.242 s
+        Ideal delay               5.717 s       5.458 s
+
+        5.5 s delay         0.217 s early  0.042 s late  fits
+        5.7 s delay         0.017 s early  0.242 s late  fits
+        7 s delay            1.283 s late  1.542 s late
+
+        Use the 5.5 s delay. It fires within 0.217 s of apogee, and the tolerance is 1 s.
+
+        """,
+    }
+
+    expect run_command("c6.eng {narrow_rocket} --delays 7,9 --early") == CommandResult {
+      exit_code: 1,
+      stdout: """
+        The motor gives 9.04 Ns, and burns out at 1.860 s.
+
+        Drag coefficient             0.7           0.8
+        Apogee                   289.2 m       272.7 m
+          per +0.1 of drag       -17.8 m       -15.2 m
+        Time to apogee           7.577 s       7.318 s
+          per +0.1 of drag      -0.278 s      -0.242 s
+        Ideal delay              5.717 s       5.458 s
+
+        7 s delay           1.283 s late  1.542 s late
+        9 s delay           3.283 s late  3.542 s late
+
+        No delay fires within 1 s of apogee at both ends of the drag range. The best misses by 1.542 s.
+        Every delay is too long. It takes one from 4.717 s to 6.458 s.
+
+        """,
+    }
+  })
+}
+
+test "--early passes over a much closer delay if the tolerance allows it" with scenarios {
+  with_tool(() => {
+    expect run_command("c6.eng {narrow_rocket} --delays 2,4,6 --tolerance 2 --early")
+      == CommandResult {
+        stdout: """
+          The motor gives 9.04 Ns, and burns out at 1.860 s.
+
+          Drag coefficient              0.7            0.8
+          Apogee                    289.2 m        272.7 m
+            per +0.1 of drag        -17.8 m        -15.2 m
+          Time to apogee            7.577 s        7.318 s
+            per +0.1 of drag       -0.278 s       -0.242 s
+          Ideal delay               5.717 s        5.458 s
+
+          2 s delay           3.717 s early  3.458 s early
+          4 s delay           1.717 s early  1.458 s early  fits
+          6 s delay            0.283 s late   0.542 s late  fits
+
+          Use the 4 s delay. It fires within 1.717 s of apogee, and the tolerance is 2 s.
+
+          """,
+      }
+  })
+}
+
+test "--early gives the usual answer if only a late delay is within the tolerance" with scenarios {
+  with_tool(() => {
+    result = run_command("c6.eng {narrow_rocket} --delays 2,4,6 --early")
+    expect result == run_command("c6.eng {narrow_rocket} --delays 2,4,6")
+    expect result.exit_code == 0 and result.stdout.contains("\nUse the 6 s delay.")
+  })
+}
+
+test "--early sets a comparison's delays" with scenarios {
+  with_tool(() => {
+    scenarios.write_file(
+      "box.eng",
+      """
+        A8 18 70 3-5 0.0033 0.0164 Example
+        {a8_points}
+        B6 18 70 2-4-6 0.0056 0.0182 Example
+        {b6_points}
+        C6 18 70 3-4-5-6-7 0.011 0.023 Example
+        {c6_points}
+        """,
+    )
+    options = "--empty-mass 58 --diameter 25 --drag 0.7 0.8 --tolerance 2 --early"
+    expect run_command("box.eng {options}") == CommandResult {
+      stdout: """
+        Motor                 Apogee       Ideal delay  Off the rod  Delay
+        Example A8    42.8 to 43.4 m  2.485 to 2.514 s     13.9 m/s    3 s  too slow off the rod
+        Example B6  115.0 to 119.1 m  4.091 to 4.199 s     15.5 m/s    4 s  suits
+        Example C6  272.7 to 289.2 m  5.458 to 5.717 s     16.2 m/s    5 s  best
+
+        Fly the Example C6.
+        The motor gives 9.04 Ns, and burns out at 1.860 s.
+
+        Drag coefficient              0.7            0.8
+        Apogee                    289.2 m        272.7 m
+          per +0.1 of drag        -17.8 m        -15.2 m
+        Time to apogee            7.577 s        7.318 s
+          per +0.1 of drag       -0.278 s       -0.242 s
+        Ideal delay               5.717 s        5.458 s
+
+        3 s delay           2.717 s early  2.458 s early
+        4 s delay           1.717 s early  1.458 s early  fits
+        5 s delay           0.717 s early  0.458 s early  fits
+        6 s delay            0.283 s late   0.542 s late  fits
+        7 s delay            1.283 s late   1.542 s late  fits
+
+        Use the 5 s delay. It fires within 0.717 s of apogee, and the tolerance is 2 s.
+
+        """,
+    }
+  })
+}
+
+test "with --early, a motor still suits if only a late delay is within the tolerance"
+    with scenarios {
+  with_tool(() => {
+    scenarios.write_file("box.eng", "C6 18 70 4-6 0.011 0.023 Example\n{c6_points}")
+    result = run_command("box.eng {empty_rocket} --early")
+    expect result == run_command("box.eng {empty_rocket}")
+    expect result.exit_code == 0 and result.stdout.contains(" 6 s  best\n")
+  })
+}
+
+test "--early takes no value, and may be given twice" with scenarios {
+  with_tool(() => {
+    command = "c6.eng {each(usual, empty_rocket)}"
+    expect_refusal("{command} --early=yes", "--early doesn't take a value")
+    expect run_command("{command} --early --early") == run_command("{command} --early")
   })
 }

@@ -1,5 +1,5 @@
 // Tries one motor in a rocket, and says whether it suits.
-import ./delay { Advice, Coasts, Span, fits }
+import ./delay { Advice, Aim, Coasts, Span, fits }
 import ./flight { Ascent, FlightError }
 import ./motion { Positive, Rocket }
 import ./motor_file { Motor }
@@ -12,6 +12,7 @@ pub data Setup {
   diameter: Positive,    // mm
   drag: DragRange,
   tolerance: Span,
+  aim: Aim,
   mount: Positive,            // mm
   rod: Positive,              // m
   least_rod_speed: Positive,  // m/s
@@ -84,10 +85,11 @@ pub fn run(setup: Setup, motor: Motor) -> Trial {
     identical(request.rocket, setup.loaded_with(motor))
       and request.drag == setup.drag
       and request.tolerance == setup.tolerance
+      and request.aim == setup.aim
       and motor.header.delays == request.delays
       and identical(planned.flights, plan.fly_both(request.rocket, setup.drag, setup.rod))
       and planned.advice
-        == delay.choose(request.delays, planned.flights.coasts, setup.tolerance, :closest)
+        == delay.choose(request.delays, planned.flights.coasts, setup.tolerance, setup.aim)
       and planned.advice is :recommend(chosen)
       and result.values?.delay == chosen
   }
@@ -111,7 +113,7 @@ fn fly_motor(setup: Setup, motor: Motor) -> Trial {
   low = as_printed(flights.low_drag.apogee.altitude.v)
   high = as_printed(flights.high_drag.apogee.altitude.v)
   advice = motor.header.delays.map(
-    delays => delay.choose(delays, flights.coasts, setup.tolerance, :closest)
+    delays => delay.choose(delays, flights.coasts, setup.tolerance, setup.aim)
   )
   values = Values {
     smaller_apogee: min(low, high),
@@ -132,7 +134,7 @@ fn fly_motor(setup: Setup, motor: Motor) -> Trial {
       (none, _) => :plugged
       (some(_), none) => :no_delay_fits
       (some(delays), some(chosen)) => :suits(
-        Request { rocket, drag: setup.drag, delays, tolerance: setup.tolerance, aim: :closest },
+        Request { rocket, drag: setup.drag, delays, tolerance: setup.tolerance, aim: setup.aim },
         Plan { flights, advice: :recommend(chosen) },
       )
     }

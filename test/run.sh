@@ -83,3 +83,4 @@ fi
 expect_exit 0 "$PROGRAM" --help
 expect_text out usage
 expect_text out 'apogee FILE... --empty-mass'
+expect_text out --early
