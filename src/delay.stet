@@ -112,6 +112,15 @@ pub fn choose(delays: Delays, coasts: Coasts, tolerance: Span, aim: Aim) -> Advi
   )
 }
 
+// The harm to avoid: aiming early, and being given a later charge, or a different refusal.
+pub proof fn early_is_never_longer(delays: Delays, coasts: Coasts, tolerance: Span) {
+  claim match choose(delays, coasts, tolerance, :closest) {
+    :recommend(usual) =>
+      choose(delays, coasts, tolerance, :early) is :recommend(early) and early <= usual
+    :none_fits(reason) => choose(delays, coasts, tolerance, :early) == :none_fits(reason)
+  }
+}
+
 // If the aim is early and some delay fits without being late, the choice is the longest that isn't
 // late. Otherwise it's the closest, or the shorter in a tie.
 spec fn is_preferred(

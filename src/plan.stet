@@ -72,6 +72,13 @@ pub fn make(request: Request) -> Plan {
   Plan { flights, advice }
 }
 
+// The aim changes no apogee, time or speed.
+pub proof fn aim_leaves_flights_alone(request: Request, aim: Aim) {
+  claim if make(request) returns planned {
+    make(Request { ..request, aim }) returns other and identical(other.flights, planned.flights)
+  }
+}
+
 // In meters per second. Nearer to the speed of sound, the drag coefficient isn't constant.
 const drag_rise_speed = 270.0
 

@@ -80,6 +80,16 @@ pub fn run(setup: Setup, motor: Motor) -> Trial {
       and values.coasts == flights.coasts
   }
 
+  // Even a motor that doesn't suit has the delay that the flyer's aim picks from its own.
+  claim if result.values is some(values) {
+    if motor.header.delays is some(delays)
+        and delay.choose(delays, values.coasts, setup.tolerance, setup.aim) is :recommend(chosen) {
+      values.delay == chosen
+    } else {
+      values.delay is none
+    }
+  }
+
   // The plan is for this motor, and recommends the delay that's in its values.
   claim if result.note is :suits(request, planned) {
     identical(request.rocket, setup.loaded_with(motor))
@@ -104,6 +114,16 @@ pub fn run(setup: Setup, motor: Motor) -> Trial {
     }
 
     Trial { title, values: none, note }
+  }
+}
+
+// The aim changes neither whether a motor suits, nor any of its values but the delay.
+pub proof fn aim_only_changes_delay(setup: Setup, motor: Motor, aim: Aim) {
+  claim (run(Setup { ..setup, aim }, motor).note is :suits(_, _))
+    == (run(setup, motor).note is :suits(_, _))
+  claim if run(setup, motor).values is some(values) {
+    run(Setup { ..setup, aim }, motor).values is some(other)
+      and Values { ..other, delay: values.delay } == values
   }
 }
 
