@@ -44,3 +44,44 @@ examples/c6.eng without its first two lines. Alone, they need the 5 s delay.
    examples/box.eng alone, with
    `--empty-mass 150 --diameter 25 --drag 0.7 0.9 --rod-speed 5 --tolerance 2.5`, climbs 7.2 m. It says
    "Fly the Example A8" and exits with 0. The report does end with the warning about a low flight.
+
+## 2027-01-07, a second review, of the program at 6c87116
+**No bug was found.** This review looked where the one above didn't, mostly at the first form.
+
+### What was tried, on the built program
+- About 8,000 random plans against a new, separate integrator: noisy test stand curves at 10 Hz to
+  5 kHz, round times that fall on the steps' edges, thrust that equals or hovers around the weight, and
+  motors of up to 40 kN. Apogees, times, sensitivities, verdicts and speed warnings agreed, and no flight
+  was refused as too violent. The 18 differences were in the review's integrator, and went away with
+  shorter steps or finer differences.
+- The 6,500 of those with no delay. Each printed reason and its numbers were right. Both ends of every
+  "It takes one from" were then supplied, and fit. A millisecond outside them didn't.
+- The edge of the speed warning, found by bisecting the mass for 40 motors. It's within 0.00001 m/s of 270.
+- 2,000 motors from 0.3 Ns to 40,000 Ns in six rockets, some absurd (9 s at most). As 2,000 files, with
+  only 64 allowed open, they gave the same output as one file.
+- About 55 odd command lines, such as `--early=false`, `--`, shortened options, decimal commas and odd file
+  names. A slow pipe, the same pipe twice, lost lines and line ends, a lost header and a DOS end mark.
+- 250,000 burns of two to four pulses in the separate integrator, looking again for a delay that fits both
+  ends of the drag range but clearly misses inside it. None turned up.
+
+### For the owner to decide
+These add to the five above. None breaks SPEC.md, README.md or NOTES.md, but each could hurt a flyer, and
+each exits with 0 and has no warning. Worst first.
+
+6. **The first form recommends a delay for a rocket that's too slow off the rod.** examples/c6.eng with
+   `--dry-mass 220 --diameter 25 --propellant 11 --drag 0.7 0.9 --delays 3,5,7` says "Use the 3 s delay".
+   The same rocket in a comparison (`--empty-mass 208`) is "too slow off the rod", at 7.6 m/s. The ticket
+   for comparisons left the first form unchanged. Should it warn?
+7. **A slip in units can make an unsafe motor "best".** examples/c6.eng with
+   `--empty-mass 158 --diameter 25 --drag 0.7 0.9` is too slow off the rod, at 9.7 m/s. With
+   `--empty-mass 0.158` (kilograms, as in a header), or with `--rod 36` (inches), it says "Fly the Example
+   C6". The output repeats neither number. Should it, or should unlikely values be warned of?
+8. **A motor that's wider than the rocket adds no drag,** as NOTES.md says. examples/box.eng with
+   `--empty-mass 180 --diameter 18 --mount 24 --rod 2 --drag 0.7 0.9` gives the 24 mm D12 with 7 s. But that
+   rocket is 24 mm at its widest, and with `--diameter 24` it needs 5 s: 7 s is 1.1 to 1.3 s late. Should a
+   mount that's wider than the diameter be refused?
+9. **Points that run onto a header's line are dropped.** Join lines 2 to 4 of examples/c6.eng with spaces,
+   as a bad paste might. Two points are read as part of the maker's name, so the motor has 7.69 Ns, not 9.04.
+   With `--dry-mass 130 --diameter 25 --propellant 11 --drag 0.7 0.9 --delays 3,5,7`, it says "Use the 3 s
+   delay", which is 1.1 to 1.2 s early. The whole file gives 5 s. A comparison shows the points in the motor's
+   name, but the first form doesn't. Should a maker that ends in two numbers be refused?
