@@ -1,11 +1,5 @@
 # Notes
 
-## Open questions
-- What should `--early` do if the longest delay that isn't late misses the tolerance, but a late one
-  fits? With ideal delays of 5.717 s and 5.458 s, and delays of 4 and 6 s, its ticket asks for 4 s,
-  which is 1.717 s early. Rule 2 forbids that, and rule 3 forbids giving none. So for now I'm given
-  the same as without `--early`, which is 6 s. With `--tolerance 2`, I'm given 4 s.
-
 ## Rules that must always hold
 1. The delay that I'm told to use is one of those that I supplied.
 2. With that delay, the charge fires within my tolerance of apogee at both ends of my drag range.
