@@ -706,7 +706,7 @@ test "each row is the same as for that motor alone, and the best has the old for
   })
 }
 
-// The rest is about erring on the early side. On a C6, the ideal delays are 5.717 s and 5.458 s.
+// These are about erring on the early side. On a C6, the ideal delays are 5.717 s and 5.458 s.
 const narrow_rocket = "--dry-mass 70 --diameter 25 --propellant 11 --drag 0.7 0.8"
 
 test "--early recommends the longest delay that isn't late, and not the closest" with scenarios {
@@ -920,5 +920,68 @@ test "--early takes no value, and may be given twice" with scenarios {
     command = "c6.eng {each(usual, empty_rocket)}"
     expect_refusal("{command} --early=yes", "--early doesn't take a value")
     expect run_command("{command} --early --early") == run_command("{command} --early")
+  })
+}
+
+// These are about noise after the burn.
+test "noise after the burn changes nothing" with scenarios {
+  with_tool(() => {
+    scenarios.write_file("stand.txt", "{c6_points}\n1.9 0\n3.5 0\n3.6 0.01\n3.7 0\n")
+    expect run_command("stand.txt {usual}") == run_command("c6.eng {usual}")
+  })
+}
+
+test "a faint tail counts as zero, unless a later reading isn't faint" with scenarios {
+  with_tool(() => {
+    burn = "{first_points}1.80 4.2\n1.86 0.13\n2.5 0.05"
+    scenarios.write_file(
+      "stand.eng",
+      """
+        C6 18 70 3-5-7 0.011 0.023 Team 7
+        {burn}
+        3.6 0.13
+        3.7 0
+        C6 18 70 3-5-7 0.011 0.023 Team 8
+        {burn}
+        3.6 0.15
+        3.7 0
+        """,
+    )
+    options =
+      "--empty-mass 114 --diameter 25 --mount 25 --drag 0.7 0.9 --rod-speed 10 --ceiling 152"
+    expect run_command("stand.eng {options}") == CommandResult {
+      stdout: """
+        Motor                Apogee       Ideal delay  Off the rod  Delay
+        Team 7 C6  143.3 to 150.1 m  4.192 to 4.359 s     12.0 m/s    5 s  best
+        Team 8 C6  147.1 to 154.2 m  2.463 to 2.634 s     12.0 m/s    3 s  above the ceiling
+
+        Fly the Team 7 C6.
+        The motor gives 9.04 Ns, and burns out at 1.860 s.
+
+        Drag coefficient              0.7            0.9
+        Apogee                    150.1 m        143.3 m
+          per +0.1 of drag         -3.6 m         -3.2 m
+        Time to apogee            6.219 s        6.052 s
+          per +0.1 of drag       -0.089 s       -0.079 s
+        Ideal delay               4.359 s        4.192 s
+
+        3 s delay           1.359 s early  1.192 s early
+        5 s delay            0.641 s late   0.808 s late  fits
+        7 s delay            2.641 s late   2.808 s late
+
+        Use the 5 s delay. It fires within 0.808 s of apogee, and the tolerance is 1 s.
+
+        """,
+    }
+  })
+}
+
+test "a RASP file that ends on a faint reading is cut short" with scenarios {
+  with_tool(() => {
+    scenarios.write_file("cut.eng", concat([c6, "3.5 0\n3.6 0.01\n"]))
+    expect run_command("cut.eng {each(usual, empty_rocket)}") == CommandResult {
+      exit_code: 2,
+      stderr: "apogee: cut.eng: line 10: the file may be cut short, because a whole curve ends at zero thrust\n",
+    }
   })
 }
