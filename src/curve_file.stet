@@ -67,6 +67,21 @@ pub fn Readings.add(edit self, words: [[u8]], line_number: Int) {
 pub fn Readings.curve(self, is_rasp: Bool) -> Curve {
   claim if succeeds and is_rasp { result.final_thrust() == 0.0 }
 
+  // The harm to avoid: counting a delay from the end of noise, or from before the end of the burn.
+  claim if succeeds {
+    any index, point in @points {
+      point.time == result.burnout()
+        and (not is_faint(point, @points)
+          or (index > 0 and not is_faint(@points[index - 1], @points)))
+    }
+  }
+
+  claim if succeeds {
+    every point in @points {
+      if point.time > result.burnout() { is_faint(point, @points) }
+    }
+  }
+
   curve = Curve.new(@points) catch e {
     fail match e {
       :out_of_order(index) =>
@@ -83,6 +98,23 @@ pub fn Readings.curve(self, is_rasp: Bool) -> Curve {
   }
 
   curve
+}
+
+// Whether a reading is under 1% of the largest, by more than rounding could account for.
+pub spec fn is_faint(reading: Point, points: [Point]) -> Bool {
+  any point in points { reading.thrust * 100.000_000_000_000_06 < point.thrust }
+}
+
+// Faint readings after a curve has ended at zero leave it the same curve, and so the same flight.
+pub proof fn noise_changes_nothing(clean: Readings, noisy: Readings, is_rasp: Bool) {
+  require clean.points.size <= noisy.points.size
+  require every index, point in clean.points { identical(noisy.points[index], point) }
+  require clean.points.last() is some(last) and last.thrust == 0.0
+  require every point in noisy.points[clean.points.size..] { is_faint(point, clean.points) }
+
+  claim if clean.curve(is_rasp) returns curve and noisy.curve(is_rasp) returns other {
+    identical(other, curve)
+  }
 }
 
 // A line ends at LF, at CR LF or at a lone CR.

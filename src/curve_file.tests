@@ -1,4 +1,5 @@
 import ./helpers { curve_of }
+import ./motor_file
 
 const header = "C6 18 70 3-5-7 0.0108 0.0231 Example\n"
 
@@ -146,4 +147,57 @@ test "a damaged file is read or refused, with no panic" (position: u16, new_byte
   index = Int(position) % contents.size
   if new_byte is some(byte) { contents[index] = byte } else { contents.truncate(index) }
   _ = complaint(contents)
+}
+
+// Thrusts are in hundredths of a newton, and are often near 1% of the peak, which is 14 N.
+type Reading = low(LowThrust) | high(HighThrust)
+type LowThrust = Int where 0 <= it <= 16
+type HighThrust = Int where 17 <= it <= 1400
+type Noise = Int where 0 <= it <= 13
+
+fn Reading.hundredths(self) -> Int {
+  match self {
+    :low(thrust) => thrust
+    :high(thrust) => thrust
+  }
+}
+
+// The points are a quarter of a second apart.
+fn text_of(hundredths: [Int]) -> Text {
+  var text = ""
+  for index, thrust in hundredths { text.add("{25 * (index + 1)}e-2 {thrust}e-2\n") }
+  text
+}
+
+test "a faint reading counts as zero unless a later one isn't faint" (
+  before: List<Reading>,
+  after: List<Reading>,
+) {
+  written = (before + [Reading.high(1400)] + after).map(reading => reading.hundredths())
+  var pairs = List<(F64, F64)>()
+  for index, thrust in written {
+    counts = written[index..].any(later => later >= 14)
+    pairs.push((F64(index + 1) / 4.0, if counts { F64(thrust) / 100.0 } else { 0.0 }))
+  }
+
+  expect parse(text_of(written)) == curve_of(pairs)
+}
+
+test "faint readings after a curve ends at zero change nothing" (
+  burn: List<Reading>,
+  noise: List<Noise>,
+) {
+  clean = ([Reading.high(1400)] + burn + [Reading.low(0)]).map(reading => reading.hundredths())
+  noisy = clean + noise.map(thrust => Int(thrust))
+  curve = parse(text_of(clean))
+  expect parse(text_of(noisy)) == curve
+  expect parse(header + text_of(noisy + [0])) == curve
+  expect motor_file.parse(header + text_of(noisy + [0]))[0].curve == curve
+}
+
+test "a reading that's written as exactly 1% of the peak isn't faint, and any less is" {
+  for peak in 1..=3000 {
+    expect parse("0.1 {peak}e-1\n1 {peak}e-3\n2 0").burnout() == 2.0
+    expect parse("0.1 {peak}e-1\n1 {peak - 1}99999999999e-14\n2 0").burnout() == 1.0
+  }
 }
