@@ -11,7 +11,8 @@
    flight can't be worked out, I'm told so, and I'm not given a guess.
 8. A report has the speed warning exactly when the rocket climbs faster than 270 m/s at either end
    of my drag range.
-9. I'm never given a report or a table for a RASP file with a curve that ends above zero thrust.
+9. I'm never given a report or a table for a RASP file with a curve whose last point, as written,
+   is above zero thrust.
 10. Every delay that I supply is considered, however I split them among `--delays` options.
 11. The motor that I'm told to fly goes in my mount and, at both drag ends, leaves the rod fast
     enough, stays within 270 m/s and my ceiling, and fires within tolerance on one of its own delays.
@@ -20,6 +21,7 @@
 13. A motor's values never depend on the other motors.
 14. `--early` never gives me a longer delay than I'd get without it, and changes no apogee, time or
     speed.
+15. Adding faint readings after a curve ends at zero never gives me a different flight or delay.
 
 ## Other rules
 - Only the two ends of the drag range have to fit, so only they are flown.
@@ -47,7 +49,9 @@
 - A RASP file that ends above zero thrust is refused as cut short, with its last point's line number.
   Any other mistake in the file is named instead. No rocket is flown on it, so it's never said to
   stay on the pad, or to be too violent to work out.
-- Burnout is when thrust ends for good, so zeros at the end of a curve don't put it off.
+- Burnout is when thrust ends for good, so zeros and faint readings at the end of a curve don't put
+  it off. Thrust falls in a straight line to the first of them.
+- A reading that's written as exactly 1% of the largest isn't faint. That's judged to 15 digits.
 - The dry mass includes the motor's casing, and the launch is from sea level on a standard day.
 - The pad holds the rocket until thrust exceeds its weight, by a billionth of that weight or more. If
   that never happens, there's no report, and the exit code is 1.

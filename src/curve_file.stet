@@ -1,5 +1,6 @@
 // Reads a thrust curve from text that has a time and a thrust on each line. A RASP file (.eng), in
 // which motor data is usually published, is such a text with a header.
+import ./noise { is_faint, without_noise }
 import ./thrust { Curve, CurveError, NonNegative, Point }
 
 pub data BadLine { line_number: Int, problem: Problem }
@@ -27,12 +28,15 @@ const byte_order_mark: [u8] = [0xEF, 0xBB, 0xBF]
 // This takes bytes, because the comments in old motor files often aren't UTF-8.
 pub fn parse(contents: [u8]) -> Curve {
   // The harm to avoid: taking the start of a RASP file for a whole, smaller motor.
-  claim if succeeds and has_header(contents) { result.final_thrust() == 0.0 }
+  claim if succeeds and has_header(contents) {
+    result.final_thrust() == 0.0 and ends_at_zero(lines_of(contents))
+  }
 
   var readings = Readings(), is_rasp = false
   lines = lines_of(contents)
   for index, line in lines {
     invariant is_rasp or every done in lines[..index] { not is_header(words_of(done)) }
+    invariant if readings.ends_at_zero() { ends_at_zero(lines[..index]) }
 
     line_number = index + 1
     words = words_of(line)
@@ -59,13 +63,16 @@ pub type Readings { points: List<Point>, line_numbers: List<Int> }
 pub fn Readings.new() -> Readings { Readings { points: [], line_numbers: [] } }
 
 pub fn Readings.add(edit self, words: [[u8]], line_number: Int) {
+  claim if succeeds { @ends_at_zero() == has_zero_thrust(words) }
+
   point = parse_point(words) catch problem { fail BadCurve.line(BadLine { line_number, problem }) }
   @points.push(point)
   @line_numbers.push(line_number)
 }
 
 pub fn Readings.curve(self, is_rasp: Bool) -> Curve {
-  claim if succeeds and is_rasp { result.final_thrust() == 0.0 }
+  claim if succeeds and is_rasp { result.final_thrust() == 0.0 and @ends_at_zero() }
+  claim if succeeds { identical(result, Curve.new(without_noise(@points))) }
 
   // The harm to avoid: counting a delay from the end of noise, or from before the end of the burn.
   claim if succeeds {
@@ -82,7 +89,7 @@ pub fn Readings.curve(self, is_rasp: Bool) -> Curve {
     }
   }
 
-  curve = Curve.new(@points) catch e {
+  curve = Curve.new(without_noise(@points)) catch e {
     fail match e {
       :out_of_order(index) =>
         BadCurve.line(BadLine { line_number: @line_numbers[index], problem: :out_of_order })
@@ -90,6 +97,8 @@ pub fn Readings.curve(self, is_rasp: Bool) -> Curve {
       :impulse_overflows => BadCurve.impulse_overflows
     }
   }
+
+  proof noise.burnout_is_where_noise_starts(@points, curve)
 
   // Readings from a test stand have no header, and may stop while there's still thrust.
   last = @points.size - 1
@@ -100,9 +109,8 @@ pub fn Readings.curve(self, is_rasp: Bool) -> Curve {
   curve
 }
 
-// Whether a reading is under 1% of the largest, by more than rounding could account for.
-pub spec fn is_faint(reading: Point, points: [Point]) -> Bool {
-  any point in points { reading.thrust * 100.000_000_000_000_06 < point.thrust }
+pub spec fn Readings.ends_at_zero(self) -> Bool {
+  @points.last() is some(last) and last.thrust == 0.0
 }
 
 // Faint readings after a curve has ended at zero leave it the same curve, and so the same flight.
@@ -115,6 +123,9 @@ pub proof fn noise_changes_nothing(clean: Readings, noisy: Readings, is_rasp: Bo
   claim if clean.curve(is_rasp) returns curve and noisy.curve(is_rasp) returns other {
     identical(other, curve)
   }
+
+  noise.more_noise_leaves_its_start_alone(clean.points, noisy.points)
+  thrust.zeros_change_nothing(without_noise(clean.points), without_noise(noisy.points))
 }
 
 // A line ends at LF, at CR LF or at a lone CR.
@@ -128,6 +139,17 @@ pub fn words_of(line: [u8]) -> List<[u8]> { line.cut(';').0.words().list() }
 
 pub spec fn has_header(contents: [u8]) -> Bool {
   any line in lines_of(contents) { is_header(words_of(line)) }
+}
+
+// Whether the last of these lines that isn't empty is a point whose thrust is written as zero.
+pub spec fn ends_at_zero(lines: [[u8]]) -> Bool {
+  last = lines.last() else return false
+  words = words_of(last)
+  if words.is_empty() { ends_at_zero(lines[..lines.size - 1]) } else { has_zero_thrust(words) }
+}
+
+pub spec fn has_zero_thrust(words: [[u8]]) -> Bool {
+  words.size == 2 and words[1].to_float() == 0.0
 }
 
 // A header has the motor's name, diameter, length, delays, propellant mass, total mass and maker.

@@ -97,14 +97,23 @@ test "each other mistake is named" {
   expect complaint("1e200 1e200") == "the curve's total impulse is too large to work out"
 }
 
-test "points that are written out are read back" (steps: List<(u8, u16)>) {
+test "points that are written out are read back, apart from noise at the end" (
+  steps: List<(u8, u16)>,
+) {
   var pairs: List<(F64, F64)> = [(0.5, 3.0)], time = 0.5
   for (gap, thrust) in steps {
     time += (F64(gap) + 1.0) / 100.0
     pairs.push((time, F64(thrust) / 10.0))
   }
 
-  expect parse(pairs.map(pair => "{pair.0} {pair.1}").join("\n")) == curve_of(pairs)
+  text = pairs.map(pair => "{pair.0} {pair.1}").join("\n")
+  tenths = [30].list() + steps.map(step => Int(step.1))
+  for index in reverse 0..pairs.size {
+    if tenths.all(other => tenths[index] * 100 >= other) { break }
+    pairs[index].1 = 0.0
+  }
+
+  expect parse(text) == curve_of(pairs)
 }
 
 test "a RASP file with another mistake is refused for that, even if it's cut short" {

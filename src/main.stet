@@ -52,7 +52,10 @@ fn read_request(options: Options) -> Request {
   // A RASP file only leads to a request, and so to a report, if its curve ends at zero thrust.
   claim if succeeds {
     any io.Reader.read_all(_, _) returned bytes {
-      if curve_file.has_header(bytes) { result.rocket.curve.final_thrust() == 0.0 }
+      if curve_file.has_header(bytes) {
+        result.rocket.curve.final_thrust() == 0.0
+          and curve_file.ends_at_zero(curve_file.lines_of(bytes))
+      }
     }
   }
 

@@ -1,6 +1,6 @@
 // Reads the motors of a RASP file, with what their headers say about them.
 import printf
-import ./curve_file { BadCurve, Readings, is_header, lines_of, words_of }
+import ./curve_file { BadCurve, Readings, ends_at_zero, is_header, lines_of, words_of }
 import ./delay { Delays, Seconds, Span }
 import ./motion { Positive }
 import ./thrust { Curve }
@@ -38,10 +38,21 @@ pub fn parse(contents: [u8]) -> List<Motor> {
   // The harm to avoid: leaving a motor out of the comparison.
   claim if succeeds { result.size == header_count(lines_of(contents)) }
 
+  // A faint last point isn't in the motor's curve, so this goes by what's written.
+  claim if succeeds {
+    ends_at_zero(lines_of(contents)) and headers_follow_zeros(lines_of(contents))
+  }
+
   var motors = List<Motor>(), current: Draft? = none
   lines = lines_of(contents)
   for index, line in lines {
     invariant motors.size + (if current is none { 0 } else { 1 }) == header_count(lines[..index])
+    invariant if current is some(draft) and draft.readings.ends_at_zero() {
+      ends_at_zero(lines[..index])
+    }
+
+    invariant if current is none { motors.is_empty() }
+    invariant headers_follow_zeros(lines[..index])
 
     line_number = index + 1
     words = words_of(line)
@@ -63,6 +74,14 @@ pub fn parse(contents: [u8]) -> List<Motor> {
 }
 
 spec fn header_count(lines: [[u8]]) -> Int { lines.count(line => is_header(words_of(line))) }
+
+// Whether each header but the first comes after a curve that has ended at zero.
+spec fn headers_follow_zeros(lines: [[u8]]) -> Bool {
+  last = lines.last() else return true
+  before = lines[..lines.size - 1]
+  headers_follow_zeros(before)
+    and if is_header(words_of(last)) and header_count(before) > 0 { ends_at_zero(before) }
+}
 
 // A motor whose points are still being read. The line is its header's.
 type Draft { header: Header, line_number: Int, readings: Readings }

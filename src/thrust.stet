@@ -59,9 +59,13 @@ pub fn Curve.new(points: [Point]) -> Curve {
   claim if succeeds {
     every index, segment in result.segments {
       index + 1 < from_ignition(points).size
-        and segment.start == from_ignition(points)[index]
-        and segment.end == from_ignition(points)[index + 1]
+        and identical(segment.start, from_ignition(points)[index])
+        and identical(segment.end, from_ignition(points)[index + 1])
     }
+  }
+
+  claim if succeeds {
+    result.impulse == result.segments.sum(segment => segment.impulse())
   }
 
   // Burnout is when thrust ends for good: there's some until then, and none after.
@@ -76,6 +80,12 @@ pub fn Curve.new(points: [Point]) -> Curve {
   }
 
   claim if succeeds {
+    every index, point in from_ignition(points) {
+      if index > result.segments.size { point.thrust == 0.0 }
+    }
+  }
+
+  claim if succeeds {
     points.last() is some(last) and result.final_thrust() == last.thrust
   }
 
@@ -85,13 +95,13 @@ pub fn Curve.new(points: [Point]) -> Curve {
   for index, point in points {
     invariant segments.size == max(index + added - 1, 0)
     invariant if index > 0 {
-      previous == points[index - 1]
+      identical(previous, points[index - 1])
     } else {
-      previous == Point { time: 0.0, thrust: 0.0 }
+      identical(previous, Point { time: 0.0, thrust: 0.0 })
     }
 
     invariant every at, segment in segments {
-      segment.start == path[at] and segment.end == path[at + 1]
+      identical(segment.start, path[at]) and identical(segment.end, path[at + 1])
     }
 
     invariant every a in 0..index {
@@ -124,6 +134,33 @@ pub fn Curve.new(points: [Point]) -> Curve {
   if impulse == 0.0 { fail CurveError.no_impulse }
   if not (0.0 < impulse <= F64.max_value()) { fail CurveError.impulse_overflows }
   Curve { segments, impulse }
+}
+
+// More zeros after a curve has ended at zero leave it the same curve.
+pub proof fn zeros_change_nothing(points: [Point], longer: [Point]) {
+  require 0 < points.size <= longer.size
+  require every index, point in points { identical(longer[index], point) }
+  require every index in points.size - 1..longer.size { longer[index].thrust == 0.0 }
+
+  claim if Curve.new(points) returns curve and Curve.new(longer) returns other {
+    identical(other, curve)
+  }
+
+  if Curve.new(points) returns curve and Curve.new(longer) returns other {
+    spec path = from_ignition(points)
+    spec longer_path = from_ignition(longer)
+    prove every index, point in path { identical(longer_path[index], point) }
+    spec size = curve.segments.size
+    spec other_size = other.segments.size
+    prove path[size - 1].thrust > 0.0 or path[size].thrust > 0.0
+    prove longer_path[other_size - 1].thrust > 0.0 or longer_path[other_size].thrust > 0.0
+    prove other.segments.size < path.size
+    prove path[size].thrust == 0.0
+    prove longer_path[other_size].thrust == 0.0
+    prove other.segments.size <= curve.segments.size
+    prove other.segments.size >= curve.segments.size
+    prove identical(other.segments, curve.segments)
+  }
 }
 
 // The points that a curve passes through.

@@ -25,12 +25,14 @@ expect_exit 0 "$PROGRAM" few $rocket --tolerance 1.5
 expect_text out 'Use the 5 s delay. It fires within 1.149 s of apogee'
 mv out expected
 
-# The same two lines, traced with a million points, make the same flight.
+# The same two lines, in a million points, make the same flight. They're traced until just before
+# the thrust gets faint, and the rest is noise after the burn.
 awk 'BEGIN {
-  for (i = 1; i <= 1000000; i++) {
+  for (i = 1; i <= 990000; i++) {
     t = i / 500000
     printf "%.6f %.9f\n", t, (t <= 0.25 ? 48 * t : 12 * (2 - t) / 1.75)
   }
+  for (i = 0; i < 10000; i++) printf "%.3f %.2f\n", 2 + i / 1000, (i % 11) / 100
 }' > many
 expect_exit 0 "$PROGRAM" many $rocket --tolerance 1.5
 diff expected out
