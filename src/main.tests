@@ -985,3 +985,35 @@ test "a RASP file that ends on a faint reading is cut short" with scenarios {
     }
   })
 }
+
+// These are about a clock that doesn't start at ignition.
+const late_points = "30.05 2.0\n30.20 14.0\n30.30 6.0\n30.45 4.5\n31.80 4.2\n31.86 0.0\n"
+
+const starts_late =
+  "the curve starts late, so count from ignition or add a zero where thrust begins"
+
+test "a curve that starts late is refused" with scenarios {
+  with_tool(() => {
+    scenarios.write_file("stand.txt", late_points)
+    expect run_command("stand.txt {usual}")
+      == CommandResult { exit_code: 2, stderr: "apogee: stand.txt: line 1: {starts_late}\n" }
+  })
+}
+
+test "a comparison refuses a curve that starts late, even if its motor is too wide to fly"
+    with scenarios {
+  with_tool(() => {
+    scenarios.write_file("box.eng", concat([c6, "C6 29 70 5 0.011 0.023 Example\n{late_points}"]))
+    expect run_command("box.eng {empty_rocket}")
+      == CommandResult { exit_code: 2, stderr: "apogee: box.eng: line 10: {starts_late}\n" }
+  })
+}
+
+test "a zero where thrust begins makes up for an offset clock" with scenarios {
+  with_tool(() => {
+    scenarios.write_file("stand.txt", "30 0\n{late_points}")
+    result = run_command("stand.txt {usual}")
+    expect result.stdout.starts_with("The motor gives 9.04 Ns, and burns out at 31.860 s.\n")
+    expect result.exit_code == 0 and result.stdout.contains("\nUse the 5 s delay.")
+  })
+}
