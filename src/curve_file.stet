@@ -89,6 +89,15 @@ pub fn Readings.curve(self, is_rasp: Bool) -> Curve {
     }
   }
 
+  // The harm to avoid: making up thrust over more than half a second that has no readings.
+  claim if succeeds {
+    every segment in result.segments {
+      if segment.start.time < @points[0].time and segment.end.time > 0.5 {
+        segment.start.thrust == 0.0 and segment.end.thrust == 0.0
+      }
+    }
+  }
+
   curve = Curve.new(without_noise(@points)) catch e {
     fail match e {
       :out_of_order(index) =>

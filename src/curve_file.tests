@@ -172,9 +172,9 @@ fn Reading.hundredths(self) -> Int {
 }
 
 // The points are a quarter of a second apart.
-fn text_of(hundredths: [Int]) -> Text {
+fn text_of(hundredths: [Int], first_ms: Int = 250) -> Text {
   var text = ""
-  for index, thrust in hundredths { text.add("{25 * (index + 1)}e-2 {thrust}e-2\n") }
+  for index, thrust in hundredths { text.add("{first_ms + 250 * index}e-3 {thrust}e-2\n") }
   text
 }
 
@@ -208,5 +208,23 @@ test "a reading that's written as exactly 1% of the peak isn't faint, and any le
   for peak in 1..=3000 {
     expect parse("0.1 {peak}e-1\n1 {peak}e-3\n2 0").burnout() == 2.0
     expect parse("0.1 {peak}e-1\n1 {peak - 1}99999999999e-14\n2 0").burnout() == 1.0
+  }
+}
+
+test "an offset clock is refused, or adds at most half a second's rise to the first reading" (
+  burn: List<Reading>,
+  offset_ms: u16,
+) {
+  written = (burn + [Reading.high(1400), Reading.low(0)]).map(reading => reading.hundredths())
+  measured = parse(text_of(written, 0)).impulse
+  for first_ms in [Int(offset_ms), 500, 501] {
+    contents = header + text_of(written, first_ms)
+    if first_ms > 500 and written[0] > 0 {
+      expect complaint(contents).starts_with("line 2: the curve starts late")
+      expect motor_file.parse(contents) fails motor_file.BadFile.line(2, _)
+    } else {
+      expect -1e-9 <= parse(contents).impulse - measured <= F64(written[0]) / 400.0 + 1e-9
+      expect motor_file.parse(contents)[0].curve == parse(contents)
+    }
   }
 }
