@@ -46,6 +46,8 @@
   and counts as one line in messages.
 - A curve's times have to increase, and it needs some thrust. Thrust rises from zero at ignition
   unless there's a point at time 0, and stops at the last point.
+- A curve is only said to start late if its points can be read, are in order, and have an impulse
+  that can be added up. Otherwise that mistake is named.
 - A RASP file that ends above zero thrust is refused as cut short, with its last point's line number.
   Any other mistake in the file is named instead. No rocket is flown on it, so it's never said to
   stay on the pad, or to be too violent to work out.

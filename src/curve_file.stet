@@ -11,6 +11,7 @@ pub table Problem | message: Str {
   out_of_order    | "the time has to be later than the one before it"
   second_header   | "only one motor can be in the file, with its header first"
   cut_short       | "the file may be cut short, because a whole curve ends at zero thrust"
+  starts_late     | "the curve starts late, so count from ignition or add a zero where thrust begins"
 }
 
 pub type BadCurve = line(BadLine) | no_impulse | impulse_overflows
@@ -70,6 +71,9 @@ pub fn Readings.add(edit self, words: [[u8]], line_number: Int) {
   @line_numbers.push(line_number)
 }
 
+// Thrust is taken to rise from zero at ignition to the first point, which may take this long.
+const latest_start = 0.5  // s
+
 pub fn Readings.curve(self, is_rasp: Bool) -> Curve {
   claim if succeeds and is_rasp { result.final_thrust() == 0.0 and @ends_at_zero() }
   claim if succeeds { identical(result, Curve.new(without_noise(@points))) }
@@ -108,6 +112,10 @@ pub fn Readings.curve(self, is_rasp: Bool) -> Curve {
   }
 
   proof noise.burnout_is_where_noise_starts(@points, curve)
+
+  if @points[0].time > latest_start and @points[0].thrust > 0.0 {
+    fail BadCurve.line(BadLine { line_number: @line_numbers[0], problem: :starts_late })
+  }
 
   // Readings from a test stand have no header, and may stop while there's still thrust.
   last = @points.size - 1

@@ -120,13 +120,17 @@ test "a RASP file with another mistake is refused for that, even if it's cut sho
   (points, message) = each(
     ("1 5\n1 6", "line 3: the time has to be later than the one before it"),
     ("0 5", "the curve has no thrust"),
+    (
+      "1 5\n2 6",
+      "line 2: the curve starts late, so count from ignition or add a zero where thrust begins",
+    ),
     ("1e200 1e200", "the curve's total impulse is too large to work out"),
   )
   expect complaint("{header}{points}") == message
 }
 
 test "the least thrust at the end of a RASP file counts" {
-  expect complaint("{header}1 5\n2 1e-300").contains("cut short")
+  expect complaint("{header}0.5 5\n2 1e-300").contains("cut short")
 }
 
 type Newtons = Int where 0 <= it <= 3
@@ -134,8 +138,8 @@ type Newtons = Int where 0 <= it <= 3
 test "a RASP file is read only as far as a zero, wherever it's cut" (thrusts: List<Newtons>) {
   var contents = "; note\n{header}", pairs = List<(F64, F64)>()
   for index, thrust in [2] + thrusts + [0] {
-    contents.add("{index + 1} {thrust}")
-    pairs.push((F64(index + 1), F64(thrust)))
+    contents.add("{index}.5 {thrust}")
+    pairs.push((F64(index) + 0.5, F64(thrust)))
     for rest in ["", "\n", " ; a comm", "\n\n; note\n"] {
       if thrust == 0 {
         expect parse(contents + rest) == curve_of(pairs)
@@ -227,4 +231,8 @@ test "an offset clock is refused, or adds at most half a second's rise to the fi
       expect motor_file.parse(contents)[0].curve == parse(contents)
     }
   }
+}
+
+test "the least thrust at a first point that's just past 0.5 s counts" {
+  expect complaint("; note\n0.5000001 5e-324\n1 5").starts_with("line 2: the curve starts late")
 }

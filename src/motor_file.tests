@@ -75,6 +75,11 @@ test "every curve is checked, wherever it comes in the file" {
     ("0.2 14\n0.2 0\n", 3, "the time has to be later than the one before it"),
     ("0.2 -14\n1.8 0\n", 2, "a time or a thrust can't be negative"),
     ("0.2 14\n1.8\n", 3, "expected a time in seconds and a thrust in newtons"),
+    (
+      "0.6 14\n1.8 0\n",
+      2,
+      "the curve starts late, so count from ignition or add a zero where thrust begins",
+    ),
     ("0.2 0\n1.8 0\n", 1, "the curve has no thrust"),
     ("", 1, "the curve has no thrust"),
     ("1e200 1e200\n1e201 0\n", 1, "the curve's total impulse is too large to work out"),
@@ -99,7 +104,7 @@ data Sample { diameter: u8, delays: List<u8>, thrusts: List<u8> }
 fn Sample.text(self) -> Text {
   delays = (@delays.map(seconds => "{seconds}") + ["P"]).join("-")
   var text = "M{@diameter} {Int(@diameter) + 1} 70 {delays} 0.011 0.023 Example\n"
-  for index, thrust in [u8(5)] + @thrusts + [u8(0)] { text.add("{index + 1} {thrust}\n") }
+  for index, thrust in [u8(5)] + @thrusts + [u8(0)] { text.add("{index}.5 {thrust}\n") }
   text
 }
 
