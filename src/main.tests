@@ -1017,3 +1017,56 @@ test "a zero where thrust begins makes up for an offset clock" with scenarios {
     expect result.exit_code == 0 and result.stdout.contains("\nUse the 5 s delay.")
   })
 }
+
+// These are about leaving the rod too slowly.
+test "a rocket that leaves the rod too slowly gets a warning, and the same delay" with scenarios {
+  with_tool(() => {
+    expect run_command("c6.eng {usual} --dry-mass 220") == CommandResult {
+      stdout: """
+        The motor gives 9.04 Ns, and burns out at 1.860 s.
+
+        Drag coefficient             0.7           0.9
+        Apogee                    47.9 m        47.5 m
+          per +0.1 of drag        -0.2 m        -0.2 m
+        Time to apogee           4.045 s       4.026 s
+          per +0.1 of drag      -0.010 s      -0.009 s
+        Ideal delay              2.185 s       2.166 s
+
+        3 s delay           0.815 s late  0.834 s late  fits
+        5 s delay           2.815 s late  2.834 s late
+        7 s delay           4.815 s late  4.834 s late
+
+        Use the 3 s delay. It fires within 0.834 s of apogee, and the tolerance is 1 s.
+        Warning: the rocket leaves the rod at only 7.6 m/s, so it may not fly straight.
+
+        """,
+    }
+  })
+}
+
+test "the rod warning goes by --rod and --rod-speed" with scenarios {
+  with_tool(() => {
+    scenarios.write_file("stand.txt", "30 0\n{late_points}")
+    expect run_command("stand.txt {usual} --dry-mass 137 --rod 2 --rod-speed 14") == CommandResult {
+      exit_code: 1,
+      stdout: """
+        The motor gives 9.04 Ns, and burns out at 31.860 s.
+
+        Drag coefficient              0.7            0.9
+        Apogee                    130.3 m        125.4 m
+          per +0.1 of drag         -2.6 m         -2.3 m
+        Time to apogee           35.900 s       35.770 s
+          per +0.1 of drag       -0.068 s       -0.062 s
+        Ideal delay               4.040 s        3.910 s
+
+        3 s delay           1.040 s early  0.910 s early
+        5 s delay            0.960 s late   1.090 s late
+        7 s delay            2.960 s late   3.090 s late
+
+        No delay fires within 1 s of apogee at both ends of the drag range. The best misses by 1.04 s.
+        Some delays are too short, and the rest are too long. It takes one from 3.04 s to 4.91 s.
+
+        """,
+    }
+  })
+}
