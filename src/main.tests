@@ -1070,3 +1070,39 @@ test "the rod warning goes by --rod and --rod-speed" with scenarios {
     }
   })
 }
+
+type EmptyMass = Int where 1 <= it <= 250
+
+table Rod | options: Str {
+  usual   | ""
+  short   | " --rod 0.3"
+  long    | " --rod 2.5"
+  endless | " --rod 1000"
+  lenient | " --rod-speed 8"
+  both    | " --rod 2 --rod-speed 17.1"
+}
+
+test "a report has the rod warning exactly when a comparison calls the flight too slow" (
+  candidate: Candidate,
+  empty_mass: EmptyMass,
+  rod: Rod,
+) with scenarios {
+  set_time_limit(120s)
+  rocket = "--diameter 25 --drag 0.7 0.9{rod.options}"
+  with_tool(() => {
+    scenarios.write_file("one.eng", candidate.file())
+    compared = run_command("one.eng --empty-mass {empty_mass} {rocket}").stdout
+    dry_mass = empty_mass + candidate.casing
+    planned = run_command("one.eng {candidate.options()} --dry-mass {dry_mass} {rocket}").stdout
+    expect planned.starts_with("The motor gives") and not compared.contains("leaves the rod")
+
+    row = compared.lines()[1]
+    if row.ends_with("too slow off the rod") {
+      speed = row.cut_text(" m/s").0.words().last() else panic("the row has a speed")
+      expect planned.lines().last()
+        == "Warning: the rocket leaves the rod at only {speed} m/s, so it may not fly straight."
+    } else {
+      expect not planned.contains("leaves the rod")
+    }
+  })
+}
