@@ -22,6 +22,8 @@
 14. `--early` never gives me a longer delay than I'd get without it, and changes no apogee, time or
     speed.
 15. Adding faint readings after a curve ends at zero never gives me a different flight or delay.
+16. A report has the rod warning exactly when a comparison would call that flight too slow off the
+    rod.
 
 ## Other rules
 - Only the two ends of the drag range have to fit, so only they are flown.
@@ -39,6 +41,8 @@
   warning about a low flight. It changes neither the choice of delay nor the exit code, though in a
   comparison such a motor doesn't suit. A climb at any moment counts, even before burnout, but a
   fall doesn't.
+- `--rod` only says where the speed is read. The height from which a fall is a crash stays 1 m, and
+  a hop that passes a shorter rod is the first climb past it.
 - A bad list of delays is refused wherever it comes. For any other option that's given twice, the
   last counts.
 - Delays and the tolerance have at most three decimals, and are from 0 to a billion seconds.
@@ -67,8 +71,6 @@ When motors are compared:
 - `--empty-mass` is what asks for a comparison, even of one motor.
 - Apogee and the speed off the rod are judged as they're printed, to a tenth. That goes for ties
   between motors too.
-- `--rod` only says where the speed is read. The height from which a fall is a crash stays 1 m, and
-  a hop that passes a shorter rod is the first climb past it.
 - `--mount` may be wider than the rocket. Drag still goes by the rocket's diameter.
 - The smaller apogee and the smaller ideal delay each come first, even if they're from different
   ends of the drag range.

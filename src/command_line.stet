@@ -19,13 +19,13 @@ pub data Arguments {
   drag: (NonNegative, NonNegative)?,  // the range of the drag coefficient
   tolerance: Span = 1,  // how far from apogee the charge may fire
   early: Bool,  // pick the longest delay that fits and isn't late, if there is one, not the closest
+  rod: Positive?,  // the launch rod's length (1 by default)
+  rod_speed: Positive?,  // the least safe speed off the rod, in m/s (15 by default)
   dry_mass: Positive?,  // to plan: all that's left at burnout, including the motor's casing
   propellant: Positive?,  // to plan: the mass that burns
   delays: List<DelayList>,  // to plan: the delays that the motor can have, such as 3,5,7
   empty_mass: Positive?,  // to compare: the rocket without a motor
   mount: Positive?,  // to compare: the widest motor that goes in (the diameter by default)
-  rod: Positive?,  // to compare: the launch rod's length (1 by default)
-  rod_speed: Positive?,  // to compare: the least safe speed off the rod, in m/s (15 by default)
   ceiling: Positive?,  // to compare: the highest allowed apogee (none by default)
 }
 
@@ -35,13 +35,13 @@ pub Arguments is cli.Cli {
   drag as "--drag LOW HIGH",
   tolerance as "--tolerance SECONDS",
   early as "--early",
+  rod as "--rod METERS",
+  rod_speed as "--rod-speed SPEED",
   dry_mass as "--dry-mass GRAMS",
   propellant as "--propellant GRAMS",
   delays as "--delays SECONDS",
   empty_mass as "--empty-mass GRAMS",
   mount as "--mount MM",
-  rod as "--rod METERS",
-  rod_speed as "--rod-speed SPEED",
   ceiling as "--ceiling METERS"
 }
 
@@ -57,6 +57,8 @@ pub data Options {
   delays: DelayLists,
   tolerance: Span,
   aim: Aim,
+  rod: Positive,
+  least_rod_speed: Positive,
 }
 
 const usual_rod_speed: Positive = 15.0  // m/s
@@ -73,7 +75,9 @@ pub fn Arguments.form(self) -> Form {
       and @delays == options.delays
       and @tolerance == options.tolerance
       and @early == (options.aim == :early)
-      and [@empty_mass, @mount, @rod, @rod_speed, @ceiling].all(option => option is none)
+      and options.rod == (@rod else 1.0)
+      and options.least_rod_speed == (@rod_speed else 15.0)
+      and [@empty_mass, @mount, @ceiling].all(option => option is none)
   }
 
   claim if succeeds and result is :compare(files, setup) {
@@ -119,11 +123,6 @@ pub fn Arguments.form(self) -> Form {
 
 fn Arguments.options(self) -> Options {
   if @mount is not none { fail refusal("--mount can only be used with --empty-mass") }
-  if @rod is not none { fail refusal("--rod can only be used with --empty-mass") }
-  if @rod_speed is not none {
-    fail refusal("--rod-speed can only be used with --empty-mass")
-  }
-
   if @ceiling is not none { fail refusal("--ceiling can only be used with --empty-mass") }
   if @files.size > 1 { fail refusal("too many arguments for CURVE: expected 1") }
 
@@ -142,6 +141,8 @@ fn Arguments.options(self) -> Options {
     delays,
     tolerance: @tolerance,
     aim: @aim(),
+    rod: @rod else usual_rod,
+    least_rod_speed: @rod_speed else usual_rod_speed,
   }
 }
 

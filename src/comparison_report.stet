@@ -1,8 +1,10 @@
 // Words a comparison of motors for the flyer.
 import unicode
 import ./comparison { Comparison }
+import ./motor_file { Motor }
+import ./plan { Request }
 import ./report
-import ./trial { Note, Trial, Values }
+import ./trial { Note, Setup, Trial, Values }
 
 pub fn write(compared: Comparison) -> Text {
   claim match compared.choice {
@@ -12,6 +14,26 @@ pub fn write(compared: Comparison) -> Text {
   }
 
   "{motor_table(compared)}\n{verdict(compared)}"
+}
+
+// The harm to avoid: a report that's silent about a launch that a comparison would reject.
+pub proof fn forms_agree_on_rod(setup: Setup, motor: Motor, request: Request) {
+  require setup.loaded_with(motor) returns rocket and identical(request.rocket, rocket)
+  require identical(request.drag, setup.drag), identical(request.rod, setup.rod)
+  require request.least_rod_speed == setup.least_rod_speed
+
+  claim if trial.run(setup, motor).values is some(values) {
+    plan.make(request) returns planned
+      and planned.flights.rod_speed == values.rod_speed
+      and report.warns_of_rod(report.write(request, planned))
+        == (trial.run(setup, motor).note is :too_slow)
+  }
+}
+
+pub proof fn choice_has_no_rod_warning(setup: Setup, motors: [Motor]) {
+  claim if comparison.make(setup, motors).choice is some(choice) {
+    not report.warns_of_rod(report.write(choice.request, choice.plan))
+  }
 }
 
 fn verdict(compared: Comparison) -> Text {

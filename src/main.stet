@@ -47,6 +47,8 @@ fn read_request(options: Options) -> Request {
       and result.delays == all_delays(options.delays)
       and result.tolerance == options.tolerance
       and result.aim == options.aim
+      and result.rod == options.rod
+      and result.least_rod_speed == options.least_rod_speed
   }
 
   // A RASP file only leads to a request, and so to a report, if its curve ends at zero thrust.
@@ -75,6 +77,8 @@ fn read_request(options: Options) -> Request {
     delays: all_delays(options.delays),
     tolerance: options.tolerance,
     aim: options.aim,
+    rod: options.rod,
+    least_rod_speed: options.least_rod_speed,
   }
 }
 

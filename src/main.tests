@@ -222,6 +222,8 @@ table Mistake           | options: Str              | message: Str {
   too_precise_delay     | "--delays 5.0004"         | bad_delays
   too_long_delay        | "--delays 1000000000.001" | bad_delays
   too_precise_tolerance | "--tolerance 0.7165"      | "--tolerance has to be a number with at most 3 decimal places"
+  no_rod                | "--rod 0"                 | "--rod: has to be above 0"
+  negative_rod_speed    | "--rod-speed -1"          | "--rod-speed: has to be above 0"
   negative_tolerance    | "--tolerance -1"          | "--tolerance must be 0 to 1000000000"
 }
 
@@ -615,7 +617,7 @@ test "each form refuses the other's options" with scenarios {
       "--delays can't be used with --empty-mass",
     )
     expect_refusal("c6.eng {usual} --empty-mass 58", "--dry-mass can't be used with --empty-mass")
-    for name in ["--mount", "--rod", "--rod-speed", "--ceiling"] {
+    for name in ["--mount", "--ceiling"] {
       expect_refusal("c6.eng {usual} {name} 1", "{name} can only be used with --empty-mass")
     }
   })
@@ -1067,6 +1069,18 @@ test "the rod warning goes by --rod and --rod-speed" with scenarios {
         Some delays are too short, and the rest are too long. It takes one from 3.04 s to 4.91 s.
 
         """,
+    }
+  })
+}
+
+test "the speed off the rod is judged as it's printed, and is 0 if the rocket never gets there"
+    with scenarios {
+  (options, speed) = each(("--rod-speed 16.200001", "16.2"), ("--rod 270", "0.0"))
+  with_tool(() => {
+    plain = run_command("c6.eng {usual}")
+    expect run_command("c6.eng {usual} --rod-speed 16.2") == plain
+    expect run_command("c6.eng {usual} {options}") == CommandResult {
+      stdout: "{plain.stdout}Warning: the rocket leaves the rod at only {speed} m/s, so it may not fly straight.\n",
     }
   })
 }

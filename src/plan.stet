@@ -1,20 +1,29 @@
 // Flies the rocket at both ends of its drag range, and chooses a delay for those two flights.
 import ./air { gravity }
 import ./delay { Advice, Aim, Coasts, Delays, Seconds, Span, Time, fits }
-import ./flight { Apogee, Ascent, FlightError, fly, usual_rod }
+import ./flight { Apogee, Ascent, FlightError, fly }
 import ./motion { Positive, Rocket }
 import ./thrust { NonNegative }
 
 pub data DragRange { low: NonNegative, high: NonNegative } where low <= high
 
-pub data Request { rocket: Rocket, drag: DragRange, delays: Delays, tolerance: Span, aim: Aim }
+pub data Request {
+  rocket: Rocket,
+  drag: DragRange,
+  delays: Delays,
+  tolerance: Span,
+  aim: Aim,
+  rod: Positive,              // m
+  least_rod_speed: Positive,  // m/s
+}
 
-// The flights at the two ends of the drag range.
-pub data Flights { low_drag: Ascent, high_drag: Ascent, coasts: Coasts }
+// The flights at the two ends of the drag range. The speed off the rod is the slower one's, as it's
+// printed.
+pub data Flights { low_drag: Ascent, high_drag: Ascent, coasts: Coasts, rod_speed: NonNegative }
 
 pub data Plan { flights: Flights, advice: Advice }
 
-pub fn fly_both(rocket: Rocket, drag: DragRange, rod: Positive = usual_rod) -> Flights {
+pub fn fly_both(rocket: Rocket, drag: DragRange, rod: Positive) -> Flights {
   claim terminates
   claim never panics
 
@@ -26,11 +35,18 @@ pub fn fly_both(rocket: Rocket, drag: DragRange, rod: Positive = usual_rod) -> F
       and result.coasts.high_drag == coast(rocket, result.high_drag.apogee)
   }
 
+  claim if succeeds {
+    result.rod_speed
+      == min(as_printed(result.low_drag.rod_speed), as_printed(result.high_drag.rod_speed))
+  }
+
   // Nothing is refused but a flight that can't be worked out.
   claim if fly(rocket, drag.low, rod) returns low
       and fly(rocket, drag.high, rod) returns high
       and coast(rocket, low.apogee) returns _
-      and coast(rocket, high.apogee) returns _ {
+      and coast(rocket, high.apogee) returns _
+      and as_printed(low.rod_speed) returns _
+      and as_printed(high.rod_speed) returns _ {
     succeeds
   }
 
@@ -41,17 +57,18 @@ pub fn fly_both(rocket: Rocket, drag: DragRange, rod: Positive = usual_rod) -> F
     high_drag: coast(rocket, high_drag.apogee),
   }
 
-  Flights { low_drag, high_drag, coasts }
+  rod_speed = min(as_printed(low_drag.rod_speed), as_printed(high_drag.rod_speed))
+  Flights { low_drag, high_drag, coasts, rod_speed }
 }
 
 pub fn make(request: Request) -> Plan {
   claim terminates
   claim never panics
   claim if succeeds {
-    identical(result.flights, fly_both(request.rocket, request.drag))
+    identical(result.flights, fly_both(request.rocket, request.drag, request.rod))
   }
 
-  claim if fly_both(request.rocket, request.drag) returns _ { succeeds }
+  claim if fly_both(request.rocket, request.drag, request.rod) returns _ { succeeds }
 
   claim if succeeds {
     result.advice
@@ -67,7 +84,7 @@ pub fn make(request: Request) -> Plan {
       and request.delays.all(offered => not fits(offered, result.flights.coasts, request.tolerance))
   }
 
-  flights = fly_both(request.rocket, request.drag)
+  flights = fly_both(request.rocket, request.drag, request.rod)
   advice = delay.choose(request.delays, flights.coasts, request.tolerance, request.aim)
   Plan { flights, advice }
 }
@@ -85,6 +102,8 @@ const drag_rise_speed = 270.0
 pub fn Flights.reaches_drag_rise(self) -> Bool {
   @low_drag.top_speed > drag_rise_speed or @high_drag.top_speed > drag_rise_speed
 }
+
+pub fn Flights.leaves_rod_below(self, least_speed: Positive) -> Bool { @rod_speed < least_speed }
 
 // A low flight can be over within the tolerance. This ignores drag, which only slows the fall, so
 // it errs toward a warning.
@@ -109,4 +128,11 @@ fn coast(rocket: Rocket, apogee: Apogee) -> Time {
   seconds = Seconds.from_float(apogee.time.v - rocket.curve.burnout(), :half_even)
     else fail FlightError.intractable
   Time.of(seconds) else fail FlightError.intractable
+}
+
+// Returns the number that the flyer sees. This goes through the text, since `round_to` can differ
+// from `to_fixed` near a tie.
+pub fn as_printed(number: F64) -> NonNegative {
+  printed = number.to_fixed(1).to_float() else fail FlightError.intractable
+  NonNegative.of(printed) else fail FlightError.intractable
 }

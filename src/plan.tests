@@ -7,6 +7,8 @@ fn request_for(dry_mass: F64, pairs: [(F64, F64)]) -> Request {
     delays: [0, 1, 2, 3, 4, 5, 6, 7, 8],
     tolerance: 1,
     aim: :closest,
+    rod: 1.0,
+    least_rod_speed: 15.0,
   }
 }
 
@@ -41,4 +43,11 @@ test "no delay is recommended for a rocket that's falling long before burnout" {
 test "a burn that outlasts any delay is refused" {
   burnout = each(1e12, 1e300)
   expect make(request_for(100.0, [(0.2, 14.0), (0.4, 0.0), (burnout, 1e-9)])) fails :intractable
+}
+
+test "a number is rounded as it's printed, even near a tie" (hundredths: u32) {
+  number = F64(hundredths) / 100.0
+  expect as_printed(number).to_fixed(1) == number.to_fixed(1)
+  expect as_printed(number).is_near(number, 0.050_001)
+  expect [0.15, 0.25, 0.35, 0.45].map(tie => F64(as_printed(tie))) == [0.1, 0.3, 0.3, 0.5]
 }

@@ -14,14 +14,15 @@ const low_flight_warning =
   "Warning: the flight is so low that the rocket may hit the ground before the charge fires.\n"
 
 pub fn write(request: Request, plan: Plan) -> Text {
-  claim result.ends_with("\n{verdict(request, plan)}")
+  claim result.ends_with("\n{verdict(request, plan)}{rod_warning(request, plan)}")
+  claim warns_of_rod(result) == (plan.flights.rod_speed < request.least_rod_speed)
   claim if plan.advice is :recommend(chosen) {
     result.contains("\nUse the {digits(chosen)} s delay.")
   } by {
     if plan.advice is :recommend(chosen) {
       contains_start_of_ending(
         result.bytes,
-        "\n{verdict(request, plan)}".bytes,
+        "\n{verdict(request, plan)}{rod_warning(request, plan)}".bytes,
         "\nUse the {digits(chosen)} s delay.".bytes,
       )
     }
@@ -29,7 +30,19 @@ pub fn write(request: Request, plan: Plan) -> Text {
 
   curve = request.rocket.curve
   motor = "The motor gives {curve.impulse.to_fixed(2)} Ns, and burns out at {curve.burnout().to_fixed(3)} s."
-  "{motor}\n\n{comparison(request, plan)}\n{verdict(request, plan)}"
+  "{motor}\n\n{comparison(request, plan)}\n{verdict(request, plan)}{rod_warning(request, plan)}"
+}
+
+pub spec fn warns_of_rod(text: [u8]) -> Bool {
+  text.ends_with(" m/s, so it may not fly straight.\n")
+}
+
+fn rod_warning(request: Request, plan: Plan) -> Text {
+  claim result.is_empty() == (plan.flights.rod_speed >= request.least_rod_speed)
+
+  if not plan.flights.leaves_rod_below(request.least_rod_speed) { return "" }
+  speed = plan.flights.rod_speed.to_fixed(1)
+  "Warning: the rocket leaves the rod at only {speed} m/s, so it may not fly straight.\n"
 }
 
 proof fn contains_start_of_ending(text: [u8], ending: [u8], start: [u8]) {
@@ -118,6 +131,8 @@ fn verdict(request: Request, plan: Plan) -> Text {
   claim (result.ends_with(speed_warning) or result.ends_with(speed_warning + low_flight_warning))
     == (plan.flights.low_drag.top_speed > 270.0 or plan.flights.high_drag.top_speed > 270.0)
 
+  claim not warns_of_rod(result)
+
   var text = conclusion(request, plan)
   if plan.flights.reaches_drag_rise() { text.add(speed_warning) }
 
@@ -130,12 +145,16 @@ fn verdict(request: Request, plan: Plan) -> Text {
     text.add(low_flight_warning)
   }
 
+  prove text[text.size - 3] != 't'
   text
 }
 
 // The recommendation, or the reason that there's none.
 fn conclusion(request: Request, plan: Plan) -> Text {
   claim not result.ends_with(speed_warning) and not result.ends_with(low_flight_warning)
+
+  // Nor does it end like the rod warning, whose last letter is a t.
+  claim result.size >= 3 and result[result.size - 3] != 't'
 
   tolerance = seconds(request.tolerance)
   match plan.advice {

@@ -9,11 +9,20 @@ fn report_on(
   tolerance: Span = 1,
   top_speeds: (F64, F64) = (80.0, 70.0),
   aim: Aim = :closest,
+  rod_speed: F64 = 20.0,
 ) -> Text {
   curve = curve_of([(0.5, 10.0), (2.0, 0.0)])
   rocket = Rocket { dry_mass: 80.0, diameter: 25.0, propellant: 11.0, curve }
   write(
-    Request { rocket, drag: plan.DragRange { low: 0.6, high: 0.9 }, delays, tolerance, aim },
+    Request {
+      rocket,
+      drag: plan.DragRange { low: 0.6, high: 0.9 },
+      delays,
+      tolerance,
+      aim,
+      rod: 1.0,
+      least_rod_speed: 15.0,
+    },
     Plan {
       flights: plan.Flights {
         low_drag: Ascent {
@@ -22,7 +31,7 @@ fn report_on(
             time: Tracked { v: 2.0 + F64(coasts.low_drag), d: [-3.0] },
           },
           top_speed: top_speeds.0,
-          rod_speed: 20.0,
+          rod_speed,
         },
         high_drag: Ascent {
           apogee: Apogee {
@@ -30,9 +39,10 @@ fn report_on(
             time: Tracked { v: 2.0 + F64(coasts.high_drag), d: [-2.0] },
           },
           top_speed: top_speeds.1,
-          rod_speed: 20.0,
+          rod_speed,
         },
         coasts,
+        rod_speed,
       },
       advice: delay.choose(delays, coasts, tolerance, aim),
     },
@@ -111,6 +121,16 @@ test "a climb faster than 270 m/s at either end of the drag range adds just the 
 test "the speed warning comes before the one about a low flight" {
   expect report_on([11.145], usual, 7, (500.0, 500.0))
     .ends_with("and the tolerance is 7 s.\n{speed_warning}{low_flight_warning}")
+}
+
+test "a slow launch adds just the rod warning, after any others, whether or not a delay fits" {
+  (delays, tolerance) =
+    each((Delays([5]), Span(1)), (Delays([3]), Span(1)), (Delays([11.145]), Span(7)))
+  top_speeds = each((80.0, 70.0), (500.0, 500.0))
+  usual_report = report_on(delays, usual, tolerance, top_speeds)
+  expect report_on(delays, usual, tolerance, top_speeds, rod_speed: 15.0) == usual_report
+  expect report_on(delays, usual, tolerance, top_speeds, rod_speed: 14.9)
+    == "{usual_report}Warning: the rocket leaves the rod at only 14.9 m/s, so it may not fly straight.\n"
 }
 
 test "a sensitivity has a sign unless it rounds to nothing" {

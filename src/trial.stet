@@ -3,7 +3,7 @@ import ./delay { Advice, Aim, Coasts, Span, fits }
 import ./flight { Ascent, FlightError }
 import ./motion { Positive, Rocket }
 import ./motor_file { Motor }
-import ./plan { DragRange, Flights, Plan, Request }
+import ./plan { DragRange, Flights, Plan, Request, as_printed }
 import ./thrust { NonNegative }
 
 // The rocket without a motor, and the flyer's limits.
@@ -78,6 +78,8 @@ pub fn run(setup: Setup, motor: Motor) -> Trial {
       and values.smaller_apogee == min(low, high)
       and values.larger_apogee == max(low, high)
       and values.coasts == flights.coasts
+      and values.rod_speed == flights.rod_speed
+      and (result.note is :too_slow) == (flights.rod_speed < setup.least_rod_speed)
   }
 
   // Even a motor that doesn't suit has the delay that the flyer's aim picks from its own.
@@ -96,6 +98,8 @@ pub fn run(setup: Setup, motor: Motor) -> Trial {
       and request.drag == setup.drag
       and request.tolerance == setup.tolerance
       and request.aim == setup.aim
+      and request.rod == setup.rod
+      and request.least_rod_speed == setup.least_rod_speed
       and motor.header.delays == request.delays
       and identical(planned.flights, plan.fly_both(request.rocket, setup.drag, setup.rod))
       and planned.advice
@@ -139,11 +143,11 @@ fn fly_motor(setup: Setup, motor: Motor) -> Trial {
     smaller_apogee: min(low, high),
     larger_apogee: max(low, high),
     coasts: flights.coasts,
-    rod_speed: min(as_printed(flights.low_drag.rod_speed), as_printed(flights.high_drag.rod_speed)),
+    rod_speed: flights.rod_speed,
     delay: if advice is some(:recommend(chosen)) { chosen } else { none },
   }
 
-  note: Note = if values.rod_speed < setup.least_rod_speed {
+  note: Note = if flights.leaves_rod_below(setup.least_rod_speed) {
     :too_slow
   } else if flights.reaches_drag_rise() {
     :too_fast
@@ -154,7 +158,15 @@ fn fly_motor(setup: Setup, motor: Motor) -> Trial {
       (none, _) => :plugged
       (some(_), none) => :no_delay_fits
       (some(delays), some(chosen)) => :suits(
-        Request { rocket, drag: setup.drag, delays, tolerance: setup.tolerance, aim: setup.aim },
+        Request {
+          rocket,
+          drag: setup.drag,
+          delays,
+          tolerance: setup.tolerance,
+          aim: setup.aim,
+          rod: setup.rod,
+          least_rod_speed: setup.least_rod_speed,
+        },
         Plan { flights, advice: :recommend(chosen) },
       )
     }
@@ -175,11 +187,4 @@ pub fn Setup.loaded_with(self, motor: Motor) -> Rocket {
     propellant: Positive.of(motor.header.propellant_kg * 1000.0) else fail FlightError.intractable,
     curve: motor.curve,
   }
-}
-
-// Returns the number that the flyer sees. This goes through the text, since `round_to` can differ
-// from `to_fixed` near a tie.
-pub fn as_printed(number: F64) -> NonNegative {
-  printed = number.to_fixed(1).to_float() else fail FlightError.intractable
-  NonNegative.of(printed) else fail FlightError.intractable
 }

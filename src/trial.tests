@@ -78,10 +78,3 @@ test "the ceiling holds where more drag makes the higher flight" {
   expect values_of(setup, motor).smaller_apogee == 1.0
   expect run(setup, motor).note == :above_ceiling
 }
-
-test "a number is rounded as it's printed, even near a tie" (hundredths: u32) {
-  number = F64(hundredths) / 100.0
-  expect as_printed(number).to_fixed(1) == number.to_fixed(1)
-  expect as_printed(number).is_near(number, 0.050_001)
-  expect [0.15, 0.25, 0.35, 0.45].map(tie => F64(as_printed(tie))) == [0.1, 0.3, 0.3, 0.5]
-}

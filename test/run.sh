@@ -23,6 +23,7 @@ rocket='--dry-mass 70 --diameter 25 --propellant 11 --drag 0.7 0.9 --delays 3,5,
 printf '0.25 12\n2 0\n' > few
 expect_exit 0 "$PROGRAM" few $rocket --tolerance 1.5
 expect_text out 'Use the 5 s delay. It fires within 1.149 s of apogee'
+expect_text out 'leaves the rod at only 13.9 m/s'
 mv out expected
 
 # The same two lines, in a million points, make the same flight. They're traced until just before
@@ -63,7 +64,10 @@ printf '0.25 12\n1e9 12\n' > endless
 expect_exit 2 "$PROGRAM" endless $rocket
 expect_text err 'too long or too violent'
 
-# Among a thousand heavier motors, the one with a million points is the best, with the same report.
+# Among a thousand heavier motors, the one with a million points is the best, with the same report
+# as the other form gives for the same least speed off the rod.
+expect_exit 0 "$PROGRAM" few $rocket --tolerance 1.5 --rod-speed 10
+mv out expected
 empty_rocket='--empty-mass 58 --diameter 25 --drag 0.7 0.9 --tolerance 1.5 --rod-speed 10'
 { echo 'Many 18 70 3-5-7 0.011 0.023 Example'; cat many; } > many.eng
 awk 'BEGIN {
@@ -86,3 +90,5 @@ expect_exit 0 "$PROGRAM" --help
 expect_text out usage
 expect_text out 'apogee FILE... --empty-mass'
 expect_text out --early
+grep -q -- '--rod METERS  *the launch' out
+grep -q -- '--rod-speed SPEED  *the least' out
