@@ -2,6 +2,7 @@
 import server/scenarios { CommandResult, run_command, start_command }
 
 const c6: [u8] = embed "../examples/c6.eng"
+const box: [u8] = embed "../examples/box.eng"
 
 const usual_rocket = "--dry-mass 70 --diameter 25 --propellant 11 --drag 0.7 0.9"
 const usual = "{usual_rocket} --delays 3,5,7"
@@ -1118,5 +1119,21 @@ test "a report has the rod warning exactly when a comparison calls the flight to
     } else {
       expect not planned.contains("leaves the rod")
     }
+  })
+}
+
+// These are about a motor that's wider than the rocket.
+test "a mount can be as wide as the rocket, but no wider" with scenarios {
+  with_tool(() => {
+    scenarios.write_file("box.eng", box)
+    command = "box.eng --empty-mass 180 --mount 24 --rod 2 --drag 0.7 0.9"
+    expect_refusal(
+      "{command} --diameter {each("18", "23.999")}",
+      "--mount can't be above --diameter, because the diameter is the rocket's widest part",
+    )
+
+    result = run_command("{command} --diameter 24")
+    expect result.exit_code == 0 and result.stdout.contains("\nFly the Sample Works D12.\n")
+    expect result.stdout.contains("\nUse the 5 s delay.")
   })
 }
