@@ -31,6 +31,11 @@ pub fn make(setup: Setup, motors: [Motor]) -> Comparison {
       and is_best(choice, result.trials)
   }
 
+  // The harm to avoid: a delay that's worked out for a thinner rocket than the motor makes it.
+  claim if result.choice is some(choice) {
+    motors[choice.index].header.diameter <= choice.request.rocket.diameter
+  }
+
   trials = motors.map(motor => trial.run(setup, motor))
   choice = choose(trials)
   Comparison { trials, choice }
