@@ -1,5 +1,10 @@
 # Notes
 
+## Open questions
+- Should the first form refuse a RASP file whose header gives a motor that's wider than `--diameter`?
+  Rule 17 is taken to be about the motor that a comparison says to fly. The first form chooses no
+  motor and uses no number from a header, so it still gives a delay for the diameter that I gave.
+
 ## Rules that must always hold
 1. The delay that I'm told to use is one of those that I supplied.
 2. With that delay, the charge fires within my tolerance of apogee at both ends of my drag range.
@@ -24,6 +29,7 @@
 15. Adding faint readings after a curve ends at zero never gives me a different flight or delay.
 16. A report has the rod warning exactly when a comparison would call that flight too slow off the
     rod.
+17. I'm never told to fly a motor that's wider than my rocket.
 
 ## Other rules
 - Only the two ends of the drag range have to fit, so only they are flown.
@@ -71,7 +77,6 @@ When motors are compared:
 - `--empty-mass` is what asks for a comparison, even of one motor.
 - Apogee and the speed off the rod are judged as they're printed, to a tenth. That goes for ties
   between motors too.
-- `--mount` may be wider than the rocket. Drag still goes by the rocket's diameter.
 - The smaller apogee and the smaller ideal delay each come first, even if they're from different
   ends of the drag range.
 - In a header's delays, only a capital `P` means plugged. A delay below 100 has at most three

@@ -25,7 +25,8 @@ pub data Arguments {
   propellant: Positive?,  // to plan: the mass that burns
   delays: List<DelayList>,  // to plan: the delays that the motor can have, such as 3,5,7
   empty_mass: Positive?,  // to compare: the rocket without a motor
-  mount: Positive?,  // to compare: the widest motor that goes in (the diameter by default)
+  // to compare: the widest motor that goes in (the diameter by default, and at most)
+  mount: Positive?,
   ceiling: Positive?,  // to compare: the highest allowed apogee (none by default)
 }
 
@@ -102,13 +103,21 @@ pub fn Arguments.form(self) -> Form {
   if not @delays.is_empty() { fail refusal("--delays can't be used with --empty-mass") }
 
   diameter = @diameter else fail refusal("--diameter is needed")
+  drag = @drag_range()
+  mount = @mount else diameter
+  if mount > diameter {
+    fail refusal(
+      "--mount can't be above --diameter, because the diameter is the rocket's widest part"
+    )
+  }
+
   setup = Setup {
     empty_mass,
     diameter,
-    drag: @drag_range(),
+    drag,
     tolerance: @tolerance,
     aim: @aim(),
-    mount: @mount else diameter,
+    mount,
     rod: @rod else usual_rod,
     least_rod_speed: @rod_speed else usual_rod_speed,
     ceiling: @ceiling,

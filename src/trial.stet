@@ -17,7 +17,7 @@ pub data Setup {
   rod: Positive,              // m
   least_rod_speed: Positive,  // m/s
   ceiling: Positive?,         // m
-}
+} where mount <= diameter
 
 // A motor that wasn't flown, or whose flight has no apogee, has no values.
 pub data Trial { title: Text, values: Values?, note: Note }

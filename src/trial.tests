@@ -33,7 +33,14 @@ test "a value that's printed the same as its limit passes" {
 
 test "the note is the first that applies" {
   fast = motor_of("H160 29 194 P 0.062 0.1 Example", "0.02 160\n0.8 160\n0.82 0")
-  var setup = Setup { ..usual_setup, empty_mass: 1e5, least_rod_speed: 99.0, ceiling: 1.0 }
+  var setup = Setup {
+    ..usual_setup,
+    empty_mass: 1e5,
+    diameter: 29.0,
+    least_rod_speed: 99.0,
+    ceiling: 1.0,
+  }
+
   expect run(setup, fast) == Trial { title: "Example H160", values: none, note: :too_wide }
   setup.mount = 29.0
   expect run(setup, fast) == Trial { title: "Example H160", values: none, note: :stays_on_pad }
