@@ -1137,3 +1137,16 @@ test "a mount can be as wide as the rocket, but no wider" with scenarios {
     expect result.stdout.contains("\nUse the 5 s delay.")
   })
 }
+
+// These are about points on a header's line.
+test "points that are pasted onto a header's line are refused" with scenarios {
+  options = each("{usual} --dry-mass 130", "{empty_rocket}")
+  with_tool(() => {
+    pasted = c6.replace("Example\n0.05 2.0\n", "Example 0.05 2.0 ")
+    scenarios.write_file("pasted.eng", pasted)
+    expect run_command("pasted.eng {options}") == CommandResult {
+      exit_code: 2,
+      stderr: "apogee: pasted.eng: line 2: the maker ends in two numbers, but each point needs its own line\n",
+    }
+  })
+}
