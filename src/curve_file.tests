@@ -236,3 +236,32 @@ test "an offset clock is refused, or adds at most half a second's rise to the fi
 test "the least thrust at a first point that's just past 0.5 s counts" {
   expect complaint("; note\n0.5000001 5e-324\n1 5").starts_with("line 2: the curve starts late")
 }
+
+table Maker | text: Str {
+  one_word  | "Example"
+  two_words | "Sample Works"
+  numbered  | "Team 7"
+  number    | "7"
+  address   | "10 20 Works"
+}
+
+// Each Bool says whether the line end before that point is lost.
+test "a motor that has lost line ends is refused, and never read as another curve" (
+  maker: Maker,
+  burn: List<(Bool, Reading)>,
+) {
+  points = burn + [(false, Reading.high(1400)), (false, Reading.low(0))]
+  var contents = "C6 18 70 3-5-7 0.011 0.023 {maker.text}"
+  for index, (is_joined, reading) in points {
+    contents.add(if is_joined { " " } else { "\n" })
+    contents.add("{25 * (index + 1)}e-2 {reading.hundredths()}e-2")
+  }
+
+  if burn.any(point => point.0) {
+    expect parse(contents) fails BadCurve.line(_)
+    expect motor_file.parse(contents) fails motor_file.BadFile.line(_, _)
+  } else {
+    whole = parse(text_of(points.map(point => point.1.hundredths())))
+    expect parse(contents) == whole and motor_file.parse(contents)[0].curve == whole
+  }
+}
