@@ -10,6 +10,7 @@ pub table Problem | message: Str {
   negative        | "a time or a thrust can't be negative"
   out_of_order    | "the time has to be later than the one before it"
   second_header   | "only one motor can be in the file, with its header first"
+  pasted_point    | "the maker ends in two numbers, but each point needs its own line"
   cut_short       | "the file may be cut short, because a whole curve ends at zero thrust"
   starts_late     | "the curve starts late, so count from ignition or add a zero where thrust begins"
 }
@@ -46,6 +47,10 @@ pub fn parse(contents: [u8]) -> Curve {
     if is_header(words) {
       if is_rasp or not readings.points.is_empty() {
         fail BadCurve.line(BadLine { line_number, problem: :second_header })
+      }
+
+      if has_pasted_point(words) {
+        fail BadCurve.line(BadLine { line_number, problem: :pasted_point })
       }
 
       is_rasp = true
@@ -175,6 +180,14 @@ pub fn is_header(words: [[u8]]) -> Bool {
   words.size >= 7
     and [1, 2, 4, 5].all(at => words[at].to_float() is not none)
     and words.any(word => word.to_float() is none)
+}
+
+// The maker takes up the rest of a header's line, so it would swallow any points that are on it.
+pub fn has_pasted_point(header: [[u8]]) -> Bool {
+  require header.size >= 7
+
+  maker = header[6..]
+  maker.size >= 2 and maker.last_items(2).all(word => word.to_float() is not none)
 }
 
 fn parse_point(words: [[u8]]) -> Point {

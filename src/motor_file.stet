@@ -1,6 +1,8 @@
 // Reads the motors of a RASP file, with what their headers say about them.
 import printf
-import ./curve_file { BadCurve, Readings, ends_at_zero, is_header, lines_of, words_of }
+import ./curve_file {
+  BadCurve, Readings, ends_at_zero, has_pasted_point, is_header, lines_of, words_of,
+}
 import ./delay { Delays, Seconds, Span }
 import ./motion { Positive }
 import ./thrust { Curve }
@@ -23,6 +25,7 @@ pub table Problem  | message: Str {
   bad_delays       | "the delays have to be seconds or P, joined by -, with at most three decimals"
   bad_propellant   | "the propellant's mass has to be above 0"
   heavy_propellant | "the propellant can't be heavier than the loaded motor"
+  pasted_point     | curve_file.Problem.pasted_point.message
 }
 
 pub type BadFile = no_motor | line(line_number: Int, message: Text)
@@ -107,6 +110,7 @@ fn parse_header(words: [[u8]]) -> Header {
   propellant_kg = parse_positive(words[4]) else fail Problem.bad_propellant
   loaded_kg = parse_positive(words[5]) else fail Problem.heavy_propellant
   if propellant_kg > loaded_kg { fail Problem.heavy_propellant }
+  if has_pasted_point(words) { fail Problem.pasted_point }
 
   maker = words[6..].map(word => word.utf8_lossy()).join(" ")
   title = printf.replace_control_chars("{maker} {words[0].utf8_lossy()}")

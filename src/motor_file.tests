@@ -58,6 +58,12 @@ test "a header with an impossible number is refused" {
   expect complaint("; note\nC6 {numbers} Example\n{points}") == "line 2: {message}"
 }
 
+test "a maker that ends in two numbers is refused, wherever its header comes" {
+  maker = each("0.05 2", "Team 7 8", "Example -1 1e3 ; a comment")
+  expect complaint("{c6}{points}C6 18 70 5 0.011 0.023 {maker}\n{points}")
+    == "line 4: the maker ends in two numbers, but each point needs its own line"
+}
+
 test "a motor may be all propellant, and its length isn't used" {
   expect header_of("C6 18 0 5 0.011 0.011 Example").loaded_kg == 0.011
 }
