@@ -1,4 +1,6 @@
 # Reviews
+The owner has since decided the nine cases below. Cases 1, 2, 6, 8 and 9 are mended, and the others
+stay as they are.
 
 ## 2027-01-07, of the program at a89f7c5
 **No bug was found.**

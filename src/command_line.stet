@@ -25,7 +25,7 @@ pub data Arguments {
   propellant: Positive?,  // to plan: the mass that burns
   delays: List<DelayList>,  // to plan: the delays that the motor can have, such as 3,5,7
   empty_mass: Positive?,  // to compare: the rocket without a motor
-  // to compare: the widest motor that goes in (the diameter by default, and at most)
+  // to compare: the widest motor that goes in (at most the diameter, which is the default)
   mount: Positive?,
   ceiling: Positive?,  // to compare: the highest allowed apogee (none by default)
 }
