@@ -1,9 +1,9 @@
 // The command's options, and its two forms.
 import cli
-import ./delay { Aim, Delays, Seconds, Span }
+import ./delay { Delays, Seconds, Span }
 import ./flight { usual_rod }
 import ./motion { Positive }
-import ./plan { DragRange }
+import ./plan { DragRange, Settings }
 import ./thrust { NonNegative }
 import ./trial { Setup }
 
@@ -54,15 +54,9 @@ pub data Options {
   dry_mass: Positive,
   diameter: Positive,
   propellant: Positive,
-  drag: DragRange,
   delays: DelayLists,
-  tolerance: Span,
-  aim: Aim,
-  rod: Positive,
-  least_rod_speed: Positive,
+  settings: Settings,
 }
-
-const usual_rod_speed: Positive = 15.0  // m/s
 
 // Which options are needed or refused depends on the form, so `cli.read` can't check that.
 pub fn Arguments.form(self) -> Form {
@@ -72,12 +66,8 @@ pub fn Arguments.form(self) -> Form {
       and @dry_mass == options.dry_mass
       and @diameter == options.diameter
       and @propellant == options.propellant
-      and @drag == (options.drag.low, options.drag.high)
       and @delays == options.delays
-      and @tolerance == options.tolerance
-      and @early == (options.aim == :early)
-      and options.rod == (@rod else 1.0)
-      and options.least_rod_speed == (@rod_speed else 15.0)
+      and @asks_for(options.settings)
       and [@empty_mass, @mount, @ceiling].all(option => option is none)
   }
 
@@ -85,52 +75,18 @@ pub fn Arguments.form(self) -> Form {
     identical(@files, files)
       and @empty_mass == setup.empty_mass
       and @diameter == setup.diameter
-      and @drag == (setup.drag.low, setup.drag.high)
-      and @tolerance == setup.tolerance
-      and @early == (setup.aim == :early)
       and setup.mount == (@mount else setup.diameter)
-      and setup.rod == (@rod else 1.0)
-      and setup.least_rod_speed == (@rod_speed else 15.0)
       and setup.ceiling == @ceiling
+      and @asks_for(setup.settings)
       and @dry_mass is none
       and @propellant is none
       and @delays.is_empty()
   }
 
-  empty_mass = @empty_mass else return :plan(@options())
-  if @dry_mass is not none { fail refusal("--dry-mass can't be used with --empty-mass") }
-  if @propellant is not none { fail refusal("--propellant can't be used with --empty-mass") }
-  if not @delays.is_empty() { fail refusal("--delays can't be used with --empty-mass") }
-
-  diameter = @diameter else fail refusal("--diameter is needed")
-  drag = @drag_range()
-  mount = @mount else diameter
-  if mount > diameter {
-    fail refusal(
-      "--mount can't be above --diameter, because the diameter is the rocket's widest part"
-    )
-  }
-
-  setup = Setup {
-    empty_mass,
-    diameter,
-    drag,
-    tolerance: @tolerance,
-    aim: @aim(),
-    mount,
-    rod: @rod else usual_rod,
-    least_rod_speed: @rod_speed else usual_rod_speed,
-    ceiling: @ceiling,
-  }
-
-  if @files.is_empty() {
-    fail refusal("too few arguments for FILE: expected at least 1")
-  }
-
-  :compare(@files, setup)
+  if @empty_mass is some(empty_mass) { @compare_form(empty_mass) } else { @plan_form() }
 }
 
-fn Arguments.options(self) -> Options {
+fn Arguments.plan_form(self) -> Form {
   if @mount is not none { fail refusal("--mount can only be used with --empty-mass") }
   if @ceiling is not none { fail refusal("--ceiling can only be used with --empty-mass") }
   if @files.size > 1 { fail refusal("too many arguments for CURVE: expected 1") }
@@ -138,31 +94,55 @@ fn Arguments.options(self) -> Options {
   dry_mass = @dry_mass else fail refusal("--dry-mass is needed")
   diameter = @diameter else fail refusal("--diameter is needed")
   propellant = @propellant else fail refusal("--propellant is needed")
-  drag = @drag_range()
+  settings = @settings()
   delays = DelayLists.of(@delays) else fail refusal("--delays is needed")
   curve = @files.first() else fail refusal("too few arguments for CURVE: expected 1")
-  Options {
-    curve,
-    dry_mass,
-    diameter,
-    propellant,
-    drag,
-    delays,
+  :plan(Options { curve, dry_mass, diameter, propellant, delays, settings })
+}
+
+fn Arguments.compare_form(self, empty_mass: Positive) -> Form {
+  if @dry_mass is not none { fail refusal("--dry-mass can't be used with --empty-mass") }
+  if @propellant is not none { fail refusal("--propellant can't be used with --empty-mass") }
+  if not @delays.is_empty() { fail refusal("--delays can't be used with --empty-mass") }
+
+  diameter = @diameter else fail refusal("--diameter is needed")
+  settings = @settings()
+  mount = @mount else diameter
+  if mount > diameter {
+    fail refusal(
+      "--mount can't be above --diameter, because the diameter is the rocket's widest part"
+    )
+  }
+
+  if @files.is_empty() {
+    fail refusal("too few arguments for FILE: expected at least 1")
+  }
+
+  :compare(@files, Setup { empty_mass, diameter, mount, ceiling: @ceiling, settings })
+}
+
+const usual_rod_speed: Positive = 15.0  // m/s
+
+fn Arguments.settings(self) -> Settings {
+  (low, high) = @drag else fail refusal("--drag is needed")
+  if low > high { fail refusal("--drag takes the lower coefficient first") }
+
+  Settings {
+    drag: DragRange { low, high },
     tolerance: @tolerance,
-    aim: @aim(),
+    aim: if @early { :early } else { :closest },
     rod: @rod else usual_rod,
     least_rod_speed: @rod_speed else usual_rod_speed,
   }
 }
 
-fn Arguments.drag_range(self) -> DragRange {
-  (low, high) = @drag else fail refusal("--drag is needed")
-  if low > high { fail refusal("--drag takes the lower coefficient first") }
-  DragRange { low, high }
-}
-
-fn Arguments.aim(self) -> Aim {
-  if @early { :early } else { :closest }
+// Whether each setting is the one that was given, or else the default that the help names.
+spec fn Arguments.asks_for(self, settings: Settings) -> Bool {
+  @drag == (settings.drag.low, settings.drag.high)
+    and @tolerance == settings.tolerance
+    and @early == (settings.aim == :early)
+    and settings.rod == (@rod else 1.0)
+    and settings.least_rod_speed == (@rod_speed else 15.0)
 }
 
 fn refusal(message: LogLine) -> cli.Error { cli.invalid("apogee", message) }

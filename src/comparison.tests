@@ -21,7 +21,8 @@ test "apogees that are printed the same are a tie, which goes to the first" {
 
 test "it's the smaller apogee that counts" {
   // A fast climb gains more from low drag than a slow one does.
-  setup = Setup { ..usual_setup, tolerance: 9 }
+  var setup = usual_setup
+  setup.settings.tolerance = 9
   fast = motor_of("Fast 18 70 5 0.011 0.023 Example", "0.01 52\n0.18 52\n0.19 0")
   result = make(setup, [fast, c6("Slow", "0.023")])
   [some(first), some(second)] = result.trials.map(tried => tried.values) else panic("both fly")

@@ -19,8 +19,9 @@ pub fn write(compared: Comparison) -> Text {
 // The harm to avoid: a report that's silent about a launch that a comparison would reject.
 pub proof fn forms_agree_on_rod(setup: Setup, motor: Motor, request: Request) {
   require setup.loaded_with(motor) returns rocket and identical(request.rocket, rocket)
-  require identical(request.drag, setup.drag), identical(request.rod, setup.rod)
-  require request.least_rod_speed == setup.least_rod_speed
+  require identical(request.settings.drag, setup.settings.drag)
+  require identical(request.settings.rod, setup.settings.rod)
+  require request.settings.least_rod_speed == setup.settings.least_rod_speed
 
   claim if trial.run(setup, motor).values is some(values) {
     plan.make(request) returns planned

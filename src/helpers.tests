@@ -1,6 +1,6 @@
 // Shorthand for the values that several modules' tests need.
 import ./motor_file { Motor }
-import ./plan { DragRange }
+import ./plan { DragRange, Settings }
 import ./thrust { Curve, Point }
 import ./trial { Setup }
 
@@ -15,15 +15,19 @@ pub fn motor_of(header: Str, points: Str = c6_points) -> Motor {
   motor_file.parse("{header}\n{points}")[0]
 }
 
+pub const usual_settings = Settings {
+  drag: DragRange { low: 0.7, high: 0.9 },
+  tolerance: 1,
+  aim: :closest,
+  rod: 1.0,
+  least_rod_speed: 15.0,
+}
+
 // On a C6, this leaves the rod at 16.2 m/s, and climbs from 258.6 to 289.2 m.
 pub const usual_setup = Setup {
   empty_mass: 58.0,
   diameter: 25.0,
-  drag: DragRange { low: 0.7, high: 0.9 },
-  tolerance: 1,
-  aim: :closest,
   mount: 25.0,
-  rod: 1.0,
-  least_rod_speed: 15.0,
   ceiling: none,
+  settings: usual_settings,
 }

@@ -43,12 +43,8 @@ fn read_request(options: Options) -> Request {
     result.rocket.dry_mass == options.dry_mass
       and result.rocket.diameter == options.diameter
       and result.rocket.propellant == options.propellant
-      and result.drag == options.drag
       and result.delays == all_delays(options.delays)
-      and result.tolerance == options.tolerance
-      and result.aim == options.aim
-      and result.rod == options.rod
-      and result.least_rod_speed == options.least_rod_speed
+      and identical(result.settings, options.settings)
   }
 
   // A RASP file only leads to a request, and so to a report, if its curve ends at zero thrust.
@@ -73,12 +69,8 @@ fn read_request(options: Options) -> Request {
       propellant: options.propellant,
       curve,
     },
-    drag: options.drag,
     delays: all_delays(options.delays),
-    tolerance: options.tolerance,
-    aim: options.aim,
-    rod: options.rod,
-    least_rod_speed: options.least_rod_speed,
+    settings: options.settings,
   }
 }
 
@@ -103,7 +95,7 @@ fn run(options: Options) -> Outcome {
     io.printed() is some(output) and any plan.make(_) returned planned {
       any offered in all_delays(options.delays) {
         output.contains("\nUse the {report.digits(offered)} s delay.".bytes)
-          and delay.fits(offered, planned.flights.coasts, options.tolerance)
+          and delay.fits(offered, planned.flights.coasts, options.settings.tolerance)
       }
     }
   }

@@ -7,15 +7,16 @@ import ./thrust { NonNegative }
 
 pub data DragRange { low: NonNegative, high: NonNegative } where low <= high
 
-pub data Request {
-  rocket: Rocket,
+// What the flyer asks of a flight, whether it's on one motor or in a comparison.
+pub data Settings {
   drag: DragRange,
-  delays: Delays,
   tolerance: Span,
   aim: Aim,
   rod: Positive,              // m
   least_rod_speed: Positive,  // m/s
 }
+
+pub data Request { rocket: Rocket, delays: Delays, settings: Settings }
 
 // The flights at the two ends of the drag range. The speed off the rod is the slower one's, as it's
 // printed.
@@ -65,34 +66,41 @@ pub fn make(request: Request) -> Plan {
   claim terminates
   claim never panics
   claim if succeeds {
-    identical(result.flights, fly_both(request.rocket, request.drag, request.rod))
+    identical(result.flights, fly_both(request.rocket, request.settings.drag, request.settings.rod))
   }
 
-  claim if fly_both(request.rocket, request.drag, request.rod) returns _ { succeeds }
+  claim if fly_both(request.rocket, request.settings.drag, request.settings.rod) returns _ {
+    succeeds
+  }
 
   claim if succeeds {
-    result.advice
-      == delay.choose(request.delays, result.flights.coasts, request.tolerance, request.aim)
+    result.advice == delay.choose(
+      request.delays, result.flights.coasts, request.settings.tolerance, request.settings.aim,
+    )
   }
 
   claim if succeeds and result.advice is :recommend(chosen) {
-    request.delays.has(chosen) and fits(chosen, result.flights.coasts, request.tolerance)
+    request.delays.has(chosen) and fits(chosen, result.flights.coasts, request.settings.tolerance)
   }
 
   claim if succeeds and result.advice is :none_fits(reason) {
-    delay.is_true(reason, request.delays, result.flights.coasts, request.tolerance)
-      and request.delays.all(offered => not fits(offered, result.flights.coasts, request.tolerance))
+    delay.is_true(reason, request.delays, result.flights.coasts, request.settings.tolerance)
+      and request.delays.all(
+        offered => not fits(offered, result.flights.coasts, request.settings.tolerance)
+      )
   }
 
-  flights = fly_both(request.rocket, request.drag, request.rod)
-  advice = delay.choose(request.delays, flights.coasts, request.tolerance, request.aim)
+  settings = request.settings
+  flights = fly_both(request.rocket, settings.drag, settings.rod)
+  advice = delay.choose(request.delays, flights.coasts, settings.tolerance, settings.aim)
   Plan { flights, advice }
 }
 
 // The aim changes no apogee, time or speed.
 pub proof fn aim_leaves_flights_alone(request: Request, aim: Aim) {
   claim if make(request) returns planned {
-    make(Request { ..request, aim }) returns other and identical(other.flights, planned.flights)
+    make(Request { ..request, settings: Settings { ..request.settings, aim } }) returns other
+      and identical(other.flights, planned.flights)
   }
 }
 

@@ -1,14 +1,10 @@
-import ./helpers { curve_of }
+import ./helpers { curve_of, usual_settings }
 
 fn request_for(dry_mass: F64, pairs: [(F64, F64)]) -> Request {
   Request {
     rocket: Rocket { dry_mass, diameter: 25.0, propellant: 11.0, curve: curve_of(pairs) },
-    drag: DragRange { low: 0.6, high: 0.9 },
     delays: [0, 1, 2, 3, 4, 5, 6, 7, 8],
-    tolerance: 1,
-    aim: :closest,
-    rod: 1.0,
-    least_rod_speed: 15.0,
+    settings: Settings { ..usual_settings, drag: DragRange { low: 0.6, high: 0.9 } },
   }
 }
 
@@ -16,7 +12,7 @@ type Grams = Int where 20 <= it <= 200
 
 test "the charge fires near apogee for any drag in the range" (grams: Grams, share: u8, aim: Aim) {
   var request = request_for(F64(grams), [(0.2, 14.0), (0.3, 4.5), (1.8, 4.5), (1.9, 0.0)])
-  request.aim = aim
+  request.settings.aim = aim
   :recommend(chosen) = make(request).advice else panic("these delays are close enough together")
   apogee = fly(request.rocket, 0.6 + 0.3 * F64(share) / 255.0).apogee
   expect (1.9 + F64(chosen) - apogee.time.v).abs() <= 1.0005

@@ -15,7 +15,7 @@ const low_flight_warning =
 
 pub fn write(request: Request, plan: Plan) -> Text {
   claim result.ends_with("\n{verdict(request, plan)}{rod_warning(request, plan)}")
-  claim warns_of_rod(result) == (plan.flights.rod_speed < request.least_rod_speed)
+  claim warns_of_rod(result) == (plan.flights.rod_speed < request.settings.least_rod_speed)
   claim if plan.advice is :recommend(chosen) {
     result.contains("\nUse the {digits(chosen)} s delay.")
   } by {
@@ -38,9 +38,9 @@ pub spec fn warns_of_rod(text: [u8]) -> Bool {
 }
 
 fn rod_warning(request: Request, plan: Plan) -> Text {
-  claim result.is_empty() == (plan.flights.rod_speed >= request.least_rod_speed)
+  claim result.is_empty() == (plan.flights.rod_speed >= request.settings.least_rod_speed)
 
-  if not plan.flights.leaves_rod_below(request.least_rod_speed) { return "" }
+  if not plan.flights.leaves_rod_below(request.settings.least_rod_speed) { return "" }
   speed = plan.flights.rod_speed.to_fixed(1)
   "Warning: the rocket leaves the rod at only {speed} m/s, so it may not fly straight.\n"
 }
@@ -57,7 +57,10 @@ fn comparison(request: Request, plan: Plan) -> Text {
   coasts = [plan.flights.coasts.low_drag, plan.flights.coasts.high_drag]
   per_step = "  per +{drag_step} of drag"
   var rows: List<List<Text>> = [
-    row("Drag coefficient", [request.drag.low, request.drag.high].map(drag => "{drag}")),
+    row(
+      "Drag coefficient",
+      [request.settings.drag.low, request.settings.drag.high].map(drag => "{drag}"),
+    ),
     row("Apogee", apogees.map(top => "{top.altitude.v.to_fixed(1)} m")),
     row(per_step, apogees.map(top => "{change(top.altitude, 1)} m")),
     row("Time to apogee", apogees.map(top => "{top.time.v.to_fixed(3)} s")),
@@ -66,7 +69,7 @@ fn comparison(request: Request, plan: Plan) -> Text {
     [],
   ]
 
-  rows.append(delay_rows(request.delays, plan.flights.coasts, request.tolerance))
+  rows.append(delay_rows(request.delays, plan.flights.coasts, request.settings.tolerance))
   unicode.format_table(rows, [:left, :right, :right])
 }
 
@@ -121,7 +124,8 @@ fn timing(offered: Span, coast: Time) -> Text {
 fn verdict(request: Request, plan: Plan) -> Text {
   claim match plan.advice {
     :recommend(chosen) => result.starts_with("Use the {digits(chosen)} s delay.")
-    :none_fits(_) => result.starts_with("No delay fires within {digits(request.tolerance)} s")
+    :none_fits(_) =>
+      result.starts_with("No delay fires within {digits(request.settings.tolerance)} s")
   }
 
   claim if plan.advice is :recommend(chosen) {
@@ -156,7 +160,7 @@ fn conclusion(request: Request, plan: Plan) -> Text {
   // Nor does it end like the rod warning, whose last letter is a t.
   claim result.size >= 3 and result[result.size - 3] != 't'
 
-  tolerance = seconds(request.tolerance)
+  tolerance = seconds(request.settings.tolerance)
   match plan.advice {
     :recommend(chosen) => {
       miss = seconds(plan.flights.coasts.miss(chosen))
@@ -172,7 +176,7 @@ fn conclusion(request: Request, plan: Plan) -> Text {
 
 fn explanation(reason: Reason, request: Request, plan: Plan) -> Text {
   (low_drag, high_drag) = (plan.flights.coasts.low_drag, plan.flights.coasts.high_drag)
-  window = plan.flights.coasts.window(request.tolerance)
+  window = plan.flights.coasts.window(request.settings.tolerance)
   needed = "It takes one from {seconds(window.shortest)} to {seconds(window.longest)}."
   match reason {
     :apogee_during_burn => "Apogee can come {seconds(-min(low_drag, high_drag))} before burnout, so even a delay of 0 s is too late."

@@ -1,6 +1,7 @@
 import ./flight { Apogee, Ascent }
-import ./helpers { curve_of }
+import ./helpers { curve_of, usual_settings }
 import ./motion { Rocket, Tracked }
+import ./plan { DragRange, Settings }
 
 // Reports on two made-up flights whose motor burns out at 2 s.
 fn report_on(
@@ -13,16 +14,9 @@ fn report_on(
 ) -> Text {
   curve = curve_of([(0.5, 10.0), (2.0, 0.0)])
   rocket = Rocket { dry_mass: 80.0, diameter: 25.0, propellant: 11.0, curve }
+  settings = Settings { ..usual_settings, drag: DragRange { low: 0.6, high: 0.9 }, tolerance, aim }
   write(
-    Request {
-      rocket,
-      drag: plan.DragRange { low: 0.6, high: 0.9 },
-      delays,
-      tolerance,
-      aim,
-      rod: 1.0,
-      least_rod_speed: 15.0,
-    },
+    Request { rocket, delays, settings },
     Plan {
       flights: plan.Flights {
         low_drag: Ascent {

@@ -3,20 +3,16 @@ import ./delay { Advice, Aim, Coasts, Span, fits }
 import ./flight { Ascent, FlightError }
 import ./motion { Positive, Rocket }
 import ./motor_file { Motor }
-import ./plan { DragRange, Flights, Plan, Request, as_printed }
+import ./plan { Flights, Plan, Request, Settings, as_printed }
 import ./thrust { NonNegative }
 
-// The rocket without a motor, and the flyer's limits.
+// The rocket without a motor, and what the flyer asks of a motor for it.
 pub data Setup {
   empty_mass: Positive,  // g
   diameter: Positive,    // mm
-  drag: DragRange,
-  tolerance: Span,
-  aim: Aim,
-  mount: Positive,            // mm
-  rod: Positive,              // m
-  least_rod_speed: Positive,  // m/s
-  ceiling: Positive?,         // m
+  mount: Positive,       // mm
+  ceiling: Positive?,    // m
+  settings: Settings,
 } where mount <= diameter
 
 // A motor that wasn't flown, or whose flight has no apogee, has no values.
@@ -46,16 +42,16 @@ pub type Note =
 pub spec fn is_safe(setup: Setup, motor: Motor) -> Bool {
   motor.header.diameter <= setup.mount
     and setup.loaded_with(motor) returns rocket
-    and plan.fly_both(rocket, setup.drag, setup.rod) returns flights
+    and plan.fly_both(rocket, setup.settings.drag, setup.settings.rod) returns flights
     and is_within_limits(setup, flights.low_drag)
     and is_within_limits(setup, flights.high_drag)
     and motor.header.delays is some(delays)
-    and any offered in delays { fits(offered, flights.coasts, setup.tolerance) }
+    and any offered in delays { fits(offered, flights.coasts, setup.settings.tolerance) }
 }
 
 spec fn is_within_limits(setup: Setup, ascent: Ascent) -> Bool {
   as_printed(ascent.rod_speed) returns speed
-    and speed >= setup.least_rod_speed
+    and speed >= setup.settings.least_rod_speed
     and not (ascent.top_speed > 270.0)
     and as_printed(ascent.apogee.altitude.v) returns apogee
     and if setup.ceiling is some(ceiling) { apogee <= ceiling }
@@ -72,20 +68,21 @@ pub fn run(setup: Setup, motor: Motor) -> Trial {
   // The values are those of this motor's own flights.
   claim if result.values is some(values) {
     setup.loaded_with(motor) returns rocket
-      and plan.fly_both(rocket, setup.drag, setup.rod) returns flights
+      and plan.fly_both(rocket, setup.settings.drag, setup.settings.rod) returns flights
       and as_printed(flights.low_drag.apogee.altitude.v) returns low
       and as_printed(flights.high_drag.apogee.altitude.v) returns high
       and values.smaller_apogee == min(low, high)
       and values.larger_apogee == max(low, high)
       and values.coasts == flights.coasts
       and values.rod_speed == flights.rod_speed
-      and (result.note is :too_slow) == (flights.rod_speed < setup.least_rod_speed)
+      and (result.note is :too_slow) == (flights.rod_speed < setup.settings.least_rod_speed)
   }
 
   // Even a motor that doesn't suit has the delay that the flyer's aim picks from its own.
   claim if result.values is some(values) {
     if motor.header.delays is some(delays)
-        and delay.choose(delays, values.coasts, setup.tolerance, setup.aim) is :recommend(chosen) {
+        and delay.choose(delays, values.coasts, setup.settings.tolerance, setup.settings.aim)
+          is :recommend(chosen) {
       values.delay == chosen
     } else {
       values.delay is none
@@ -95,15 +92,15 @@ pub fn run(setup: Setup, motor: Motor) -> Trial {
   // The plan is for this motor, and recommends the delay that's in its values.
   claim if result.note is :suits(request, planned) {
     identical(request.rocket, setup.loaded_with(motor))
-      and request.drag == setup.drag
-      and request.tolerance == setup.tolerance
-      and request.aim == setup.aim
-      and request.rod == setup.rod
-      and request.least_rod_speed == setup.least_rod_speed
+      and identical(request.settings, setup.settings)
       and motor.header.delays == request.delays
-      and identical(planned.flights, plan.fly_both(request.rocket, setup.drag, setup.rod))
-      and planned.advice
-        == delay.choose(request.delays, planned.flights.coasts, setup.tolerance, setup.aim)
+      and identical(
+        planned.flights,
+        plan.fly_both(request.rocket, setup.settings.drag, setup.settings.rod),
+      )
+      and planned.advice == delay.choose(
+        request.delays, planned.flights.coasts, setup.settings.tolerance, setup.settings.aim,
+      )
       and planned.advice is :recommend(chosen)
       and result.values?.delay == chosen
   }
@@ -123,21 +120,25 @@ pub fn run(setup: Setup, motor: Motor) -> Trial {
 
 // The aim changes neither whether a motor suits, nor any of its values but the delay.
 pub proof fn aim_only_changes_delay(setup: Setup, motor: Motor, aim: Aim) {
-  claim (run(Setup { ..setup, aim }, motor).note is :suits(_, _))
+  claim (run(setup.with_aim(aim), motor).note is :suits(_, _))
     == (run(setup, motor).note is :suits(_, _))
   claim if run(setup, motor).values is some(values) {
-    run(Setup { ..setup, aim }, motor).values is some(other)
+    run(setup.with_aim(aim), motor).values is some(other)
       and Values { ..other, delay: values.delay } == values
   }
 }
 
+spec fn Setup.with_aim(self, aim: Aim) -> Setup {
+  Setup { ..self, settings: Settings { ..@settings, aim } }
+}
+
 fn fly_motor(setup: Setup, motor: Motor) -> Trial {
   rocket = setup.loaded_with(motor)
-  flights = plan.fly_both(rocket, setup.drag, setup.rod)
+  flights = plan.fly_both(rocket, setup.settings.drag, setup.settings.rod)
   low = as_printed(flights.low_drag.apogee.altitude.v)
   high = as_printed(flights.high_drag.apogee.altitude.v)
   advice = motor.header.delays.map(
-    delays => delay.choose(delays, flights.coasts, setup.tolerance, setup.aim)
+    delays => delay.choose(delays, flights.coasts, setup.settings.tolerance, setup.settings.aim)
   )
   values = Values {
     smaller_apogee: min(low, high),
@@ -147,7 +148,7 @@ fn fly_motor(setup: Setup, motor: Motor) -> Trial {
     delay: if advice is some(:recommend(chosen)) { chosen } else { none },
   }
 
-  note: Note = if flights.leaves_rod_below(setup.least_rod_speed) {
+  note: Note = if flights.leaves_rod_below(setup.settings.least_rod_speed) {
     :too_slow
   } else if flights.reaches_drag_rise() {
     :too_fast
@@ -158,15 +159,7 @@ fn fly_motor(setup: Setup, motor: Motor) -> Trial {
       (none, _) => :plugged
       (some(_), none) => :no_delay_fits
       (some(delays), some(chosen)) => :suits(
-        Request {
-          rocket,
-          drag: setup.drag,
-          delays,
-          tolerance: setup.tolerance,
-          aim: setup.aim,
-          rod: setup.rod,
-          least_rod_speed: setup.least_rod_speed,
-        },
+        Request { rocket, delays, settings: setup.settings },
         Plan { flights, advice: :recommend(chosen) },
       )
     }

@@ -1,4 +1,5 @@
-import ./helpers { motor_of, usual_setup }
+import ./helpers { motor_of, usual_settings, usual_setup }
+import ./plan { DragRange }
 
 fn c6(delays: Str = "3-5-7") -> Motor { motor_of("C6 18 70 {delays} 0.011 0.023 Example") }
 
@@ -24,10 +25,12 @@ test "a motor that suits has the plan that it would get by itself" {
 
 test "a value that's printed the same as its limit passes" {
   // Before it's rounded, the apogee is 289.222 m.
-  exact = Setup { ..usual_setup, mount: 18.0, least_rod_speed: 16.2, ceiling: 289.2 }
+  settings = Settings { ..usual_settings, least_rod_speed: 16.2 }
+  exact = Setup { ..usual_setup, mount: 18.0, ceiling: 289.2, settings }
+  faster = Settings { ..settings, least_rod_speed: 16.200_001 }
   expect run(exact, c6()).note is :suits(_, _)
   expect run(Setup { ..exact, mount: 17.999 }, c6()).note == :too_wide
-  expect run(Setup { ..exact, least_rod_speed: 16.200_001 }, c6()).note == :too_slow
+  expect run(Setup { ..exact, settings: faster }, c6()).note == :too_slow
   expect run(Setup { ..exact, ceiling: 289.199_999 }, c6()).note == :above_ceiling
 }
 
@@ -37,8 +40,8 @@ test "the note is the first that applies" {
     ..usual_setup,
     empty_mass: 1e5,
     diameter: 29.0,
-    least_rod_speed: 99.0,
     ceiling: 1.0,
+    settings: Settings { ..usual_settings, least_rod_speed: 99.0 },
   }
 
   expect run(setup, fast) == Trial { title: "Example H160", values: none, note: :too_wide }
@@ -48,7 +51,7 @@ test "the note is the first that applies" {
   expect run(Setup { ..setup, diameter: 1e300 }, fast)
     == Trial { title: "Example H160", values: none, note: :intractable }
   expect run(setup, fast).note == :too_slow
-  setup.least_rod_speed = 15.0
+  setup.settings.least_rod_speed = 15.0
   expect run(setup, fast).note == :too_fast
   expect run(setup, c6("P")).note == :above_ceiling
   setup.ceiling = none
@@ -61,12 +64,15 @@ test "a motor whose masses overflow can't be worked out" {
   expect run(usual_setup, motor_of("C6 18 70 5 {masses} Example")).note == :intractable
 }
 
+fn speed_off(rod: Positive, low: NonNegative, high: NonNegative) -> F64 {
+  settings = Settings { ..usual_settings, drag: DragRange { low, high }, rod }
+  values_of(Setup { ..usual_setup, settings }, c6()).rod_speed
+}
+
 test "the speed off the rod is the slower end's, and is 0 if either end never gets there" {
-  speed = values_of(Setup { ..usual_setup, rod: 100.0 }, c6()).rod_speed
-  (low, high) = (DragRange { low: 0.7, high: 0.7 }, DragRange { low: 0.9, high: 0.9 })
-  expect speed == values_of(Setup { ..usual_setup, rod: 100.0, drag: high }, c6()).rod_speed
-  expect speed < values_of(Setup { ..usual_setup, rod: 100.0, drag: low }, c6()).rod_speed
-  expect values_of(Setup { ..usual_setup, rod: 270.0 }, c6()).rod_speed == 0.0
+  expect speed_off(100.0, 0.7, 0.9) == speed_off(100.0, 0.9, 0.9)
+  expect speed_off(100.0, 0.7, 0.9) < speed_off(100.0, 0.7, 0.7)
+  expect speed_off(270.0, 0.7, 0.9) == 0.0
 }
 
 test "the ceiling holds where more drag makes the higher flight" {
@@ -76,10 +82,13 @@ test "the ceiling holds where more drag makes the higher flight" {
   setup = Setup {
     ..usual_setup,
     empty_mass: 100.0,
-    drag: DragRange { low: 0.0, high: 20.0 },
-    rod: 0.5,
-    least_rod_speed: 1.0,
     ceiling: 10.0,
+    settings: Settings {
+      ..usual_settings,
+      drag: DragRange { low: 0.0, high: 20.0 },
+      rod: 0.5,
+      least_rod_speed: 1.0,
+    },
   }
 
   expect values_of(setup, motor).smaller_apogee == 1.0
