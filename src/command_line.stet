@@ -1,7 +1,6 @@
 // The command's options, and its two forms.
 import cli
 import ./delay { Delays, Seconds, Span }
-import ./flight { usual_rod }
 import ./motion { Positive }
 import ./plan { DragRange, Settings }
 import ./thrust { NonNegative }
@@ -121,6 +120,7 @@ fn Arguments.compare_form(self, empty_mass: Positive) -> Form {
   :compare(@files, Setup { empty_mass, diameter, mount, ceiling: @ceiling, settings })
 }
 
+const usual_rod: Positive = 1.0         // m
 const usual_rod_speed: Positive = 15.0  // m/s
 
 fn Arguments.settings(self) -> Settings {

@@ -30,8 +30,6 @@ const error_per_step = 1e-7  // m or m/s, or that share of a value that's above 
 // Enough for over five hours of flight. Without a limit, a mistyped input could run for years.
 const spare_steps = 2_000_000
 
-pub const usual_rod: Positive = 1.0  // m
-
 // A rocket that sinks back from below this many meters can lift off again, however long its rod is.
 // That happens when a heavy rocket hops on the igniter's spike.
 const highest_hop = 1.0
@@ -62,7 +60,7 @@ type Flight {
 pub fn fly(
   rocket: Rocket,
   drag_coefficient: NonNegative,
-  rod: Positive = usual_rod,
+  rod: Positive,
   spare: Size = spare_steps,
 ) -> Ascent {
   claim terminates

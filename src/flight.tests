@@ -7,9 +7,13 @@ fn rocket_of(dry_mass: F64, diameter: F64, propellant: F64, pairs: [(F64, F64)])
   Rocket { dry_mass, diameter, propellant, curve: curve_of(pairs) }
 }
 
+fn apogee_of(rocket: Rocket, drag_coefficient: NonNegative) -> Apogee {
+  fly(rocket, drag_coefficient, rod: 1.0).apogee
+}
+
 test "with no drag, the flight follows the rocket equation" {
   // Half of the mass burns in 2 s, at an exhaust speed of 800 m/s.
-  apogee = fly(rocket_of(50.0, 25.0, 50.0, [(0.0, 20.0), (2.0, 20.0)]), 0.0).apogee
+  apogee = apogee_of(rocket_of(50.0, 25.0, 50.0, [(0.0, 20.0), (2.0, 20.0)]), 0.0)
   speed = 800.0 * F64(2.0).ln() - g * 2.0
   height = 800.0 * 2.0 * (1.0 - F64(2.0).ln()) - g * 2.0
   expect apogee.time.v.is_near(2.0 + speed / g, 1e-6)
@@ -19,7 +23,7 @@ test "with no drag, the flight follows the rocket equation" {
 test "a low flight with drag matches the closed form for constant mass and air" {
   // The second is a saucer so light that steps of the usual length would be unstable.
   (grams, millimeters, newtons) = each((100.0, 60.0, 10.0), (2.0, 300.0, 30.0))
-  apogee = fly(rocket_of(grams, millimeters, 1e-9, [(0.0, newtons), (0.2, newtons)]), 1.0).apogee
+  apogee = apogee_of(rocket_of(grams, millimeters, 1e-9, [(0.0, newtons), (0.2, newtons)]), 1.0)
 
   (mass, k) = (grams / 1000.0, 1.225 * pi * (millimeters / 2000.0).powi(2) / 2.0)
   top_speed = ((newtons - mass * g) / k).sqrt()
@@ -31,24 +35,25 @@ test "a low flight with drag matches the closed form for constant mass and air" 
 }
 
 test "a rocket that's too heavy stays on the pad" {
-  expect fly(rocket_of(1100.0, 25.0, 10.0, [(0.5, 10.0), (1.0, 0.0)]), 0.75) fails :stays_on_pad
+  rocket = rocket_of(1100.0, 25.0, 10.0, [(0.5, 10.0), (1.0, 0.0)])
+  expect apogee_of(rocket, 0.75) fails :stays_on_pad
 }
 
 test "a rocket leaves the pad if its thrust exceeds its weight, however briefly" {
   (share, burn) = (each(0.999, 1.001, 1.01, 1.1), each(0.005, 0.01, 0.1, 1.0))
   rocket = rocket_of(100.0, 25.0, 1e-9, [(0.0, share * 0.1 * g), (burn, 0.0)])
   if share < 1.0 {
-    expect fly(rocket, 0.0) fails :stays_on_pad
+    expect apogee_of(rocket, 0.0) fails :stays_on_pad
   } else {
     // The net force falls in a straight line, so the climb lasts twice as long as it's upward.
-    expect fly(rocket, 0.0).apogee.time.v.is_near(2.0 * burn * (1.0 - 1.0 / share), 1e-7)
+    expect apogee_of(rocket, 0.0).time.v.is_near(2.0 * burn * (1.0 - 1.0 / share), 1e-7)
   }
 }
 
 test "a rocket whose thrust only equals its weight stays on the pad" {
   // 71 g weighs 0.69627215 N, and the thrust falls a little faster than the weight.
   pairs = [(0.0, 0.69627215), (1.0, 0.6472389), (1.1, 0.0)]
-  expect fly(rocket_of(66.0, 25.0, 5.0, pairs), 0.7) fails :stays_on_pad
+  expect apogee_of(rocket_of(66.0, 25.0, 5.0, pairs), 0.7) fails :stays_on_pad
 }
 
 test "rounding never lifts a rocket whose thrust equals its weight" {
@@ -58,16 +63,16 @@ test "rounding never lifts a rocket whose thrust equals its weight" {
     dry_weight = F64(grams * 980_665) / 1e8
     at_ignition = rocket_of(F64(grams), 25.0, 5.0, [(0.0, weight), (0.1, 0.0)])
     at_burnout = rocket_of(F64(grams), 25.0, 5.0, [(0.1, dry_weight)])
-    expect fly(at_ignition, 0.75) fails :stays_on_pad
-    expect fly(at_burnout, 0.75) fails :stays_on_pad
+    expect apogee_of(at_ignition, 0.75) fails :stays_on_pad
+    expect apogee_of(at_burnout, 0.75) fails :stays_on_pad
   }
 }
 
 test "a hop on the igniter's spike doesn't end the flight" {
   burn = [(1.0, 0.0), (1.1, 60.0), (2.0, 0.0)]
-  smooth = fly(rocket_of(500.0, 40.0, 1e-9, burn), 0.75).apogee
+  smooth = apogee_of(rocket_of(500.0, 40.0, 1e-9, burn), 0.75)
   hopping =
-    fly(rocket_of(500.0, 40.0, 1e-9, [(0.02, 20.0), (0.04, 0.0)].list() + burn.list()), 0.75).apogee
+    apogee_of(rocket_of(500.0, 40.0, 1e-9, [(0.02, 20.0), (0.04, 0.0)].list() + burn.list()), 0.75)
   expect hopping.altitude.v.is_near(smooth.altitude.v, 1e-4)
   expect hopping.time.v.is_near(smooth.time.v, 1e-5)
 }
@@ -81,7 +86,7 @@ fn two_pulses(second_at: F64, second_thrust: F64) -> Apogee {
     (second_at + 0.5, second_thrust),
     (second_at + 1.0, 0.0),
   ]
-  fly(rocket_of(100.0, 25.0, 1e-9, pairs), 0.75).apogee
+  apogee_of(rocket_of(100.0, 25.0, 1e-9, pairs), 0.75)
 }
 
 test "apogee is the highest of several peaks" {
@@ -98,18 +103,18 @@ test "a rocket can lift off again after a hop of 0.99 m, but not after one of 1.
   (newtons, height, lifts_off) = each((4.922, 0.99, true), (4.966, 1.01, false))
   hop: List<(F64, F64)> = [(0.0, newtons), (0.1, newtons), (0.1001, 0.0)]
   burn: List<(F64, F64)> = [(2.0, 0.0), (2.5, 10.0), (3.0, 0.0)]
-  hop_alone = fly(rocket_of(100.0, 25.0, 1e-9, hop), 0.0).apogee
+  hop_alone = apogee_of(rocket_of(100.0, 25.0, 1e-9, hop), 0.0)
   expect hop_alone.altitude.v.is_near(height, 0.001)
 
-  expected = if lifts_off { fly(rocket_of(100.0, 25.0, 1e-9, burn), 0.0).apogee } else { hop_alone }
-  apogee = fly(rocket_of(100.0, 25.0, 1e-9, hop + burn), 0.0).apogee
+  expected = if lifts_off { apogee_of(rocket_of(100.0, 25.0, 1e-9, burn), 0.0) } else { hop_alone }
+  apogee = apogee_of(rocket_of(100.0, 25.0, 1e-9, hop + burn), 0.0)
   expect apogee.altitude.v.is_near(expected.altitude.v, 1e-4)
   expect apogee.time.v.is_near(expected.time.v, 1e-5)
 }
 
 test "a rocket that lands from a hop as its motor comes up to thrust starts again from rest" {
   pairs = [(0.013, 239.1), (0.052, 0.0), (0.185, 0.0), (0.209, 2208.0), (0.8, 2208.0), (0.9, 0.0)]
-  apogee = fly(rocket_of(5000.0, 25.0, 1000.0, pairs), 0.75).apogee
+  apogee = apogee_of(rocket_of(5000.0, 25.0, 1000.0, pairs), 0.75)
 
   // These are from a separate integrator, with steps of a microsecond.
   expect apogee.altitude.v.is_near(3028.901, 0.01)
@@ -118,24 +123,24 @@ test "a rocket that lands from a hop as its motor comes up to thrust starts agai
 
 test "a rocket has crashed even if thrust would have stopped its fall just below the ground" {
   pairs = [(0.05, 1200.0), (0.06, 0.0), (1.1853, 0.0), (1.1953, 5000.0), (1.4853, 0.0)]
-  expect fly(rocket_of(5000.0, 25.0, 1000.0, pairs), 0.75).apogee.altitude.v.is_near(1.636, 0.001)
+  expect apogee_of(rocket_of(5000.0, 25.0, 1000.0, pairs), 0.75).altitude.v.is_near(1.636, 0.001)
 }
 
 test "a flight that can't be worked out is refused" {
   pairs = each([(0.5, 1e300), (1.0, 0.0)], [(0.5, 10.0), (1e9, 10.0)])
-  expect fly(rocket_of(100.0, 25.0, 10.0, pairs), 0.75, spare: 5000) fails :intractable
+  expect fly(rocket_of(100.0, 25.0, 10.0, pairs), 0.75, rod: 1.0, spare: 5000) fails :intractable
 }
 
 test "a flight whose sensitivity isn't a number is refused" {
   pairs = [(0.0, 5.0), (2e-239, 0.980665), (6e-82, 1e-9)]
-  expect fly(rocket_of(90.0, 1e-199, 10.0, pairs), 0.0) fails :intractable
+  expect apogee_of(rocket_of(90.0, 1e-199, 10.0, pairs), 0.0) fails :intractable
 }
 
 test "the limit on steps leaves one for each segment of the curve" {
   // The coast takes about 400 steps.
   rocket = rocket_of(100.0, 25.0, 10.0, retraced([(0.0, 0.0), (0.5, 10.0), (1.0, 0.0)], 1000))
-  expect fly(rocket, 0.75, spare: 500) succeeds
-  expect fly(rocket, 0.75, spare: 300) fails :intractable
+  expect fly(rocket, 0.75, rod: 1.0, spare: 500) succeeds
+  expect fly(rocket, 0.75, rod: 1.0, spare: 300) fails :intractable
 }
 
 // Returns the same lines, each cut into `parts`.
@@ -243,7 +248,7 @@ fn Launch.plain_ascent(self, dt: F64 = 0.0001) -> (F64, F64, F64, F64) {
 }
 
 fn Launch.expect_plain_ascent(self) {
-  Ascent { apogee, top_speed, rod_speed } = fly(@rocket(), @drag_coefficient)
+  Ascent { apogee, top_speed, rod_speed } = fly(@rocket(), @drag_coefficient, rod: 1.0)
   (altitude, time, speed, off_the_rod) = @plain_ascent()
   expect apogee.altitude.v.is_near(altitude, altitude * 0.0005)
   expect apogee.time.v.is_near(time, 0.001)
@@ -256,7 +261,7 @@ fn Launch.expect_plain_ascent(self) {
 fn Launch.expect_true_slopes(self) {
   (rocket, drag, nudge) = (@rocket(), @drag_coefficient, 0.0001)
   (below, apogee, above) =
-    (fly(rocket, drag - nudge).apogee, fly(rocket, drag).apogee, fly(rocket, drag + nudge).apogee)
+    (apogee_of(rocket, drag - nudge), apogee_of(rocket, drag), apogee_of(rocket, drag + nudge))
   meters = (above.altitude.v - below.altitude.v) / (2.0 * nudge)
   seconds = (above.time.v - below.time.v) / (2.0 * nudge)
   expect apogee.altitude.d[0].is_near(meters, 0.01 + meters.abs() * 0.001)
@@ -279,7 +284,7 @@ test "a flight above 11 km has the right apogee and sensitivities" {
   (drag_coefficient, lowest) = each((0.4, 11_000.0), (0.3, 14_000.0), (0.2, 23_000.0))
   pairs: List<(F64, F64)> = [(0.0, 0.0), (0.1, 2200.0), (4.0, 1800.0), (4.5, 0.0)]
   launch = Launch { grams: 3000.0, millimeters: 75.0, propellant: 4000.0, drag_coefficient, pairs }
-  expect fly(launch.rocket(), drag_coefficient).apogee.altitude.v > lowest
+  expect apogee_of(launch.rocket(), drag_coefficient).altitude.v > lowest
   launch.expect_plain_ascent()
   launch.expect_true_slopes()
 }
@@ -337,8 +342,8 @@ fn abrupt_launches() -> List<Launch> {
 // A step never passes a point of the curve, so more points force shorter steps. This is far more
 // exact than the plain model, but only shows errors that come from the length of a step.
 fn Launch.expect_same_with_shorter_steps(self, within: F64, parts: Int = 5000) {
-  apogee = fly(@rocket(), @drag_coefficient).apogee
-  exact = fly(Launch { ..self, pairs: retraced(@pairs, parts) }.rocket(), @drag_coefficient).apogee
+  apogee = apogee_of(@rocket(), @drag_coefficient)
+  exact = apogee_of(Launch { ..self, pairs: retraced(@pairs, parts) }.rocket(), @drag_coefficient)
   for (found, expected) in [(apogee.altitude, exact.altitude), (apogee.time, exact.time)] {
     expect found.v.is_near(expected.v, within)
     expect found.d[0].is_near(expected.d[0], within)
@@ -402,7 +407,7 @@ test "the ground stops a hop, whenever the main pulse comes" {
   set_time_limit(120s)
   hop = Hop { spike: 3, pause_us: each(1..=60) * 500, rise_ms: each(5, 20), pulse: 10 }
   (_, time, _, _) = hop.launch().plain_ascent(dt: 1e-6)
-  expect fly(hop.launch().rocket(), 0.75).apogee.time.v.is_near(time, 2e-5)
+  expect apogee_of(hop.launch().rocket(), 0.75).time.v.is_near(time, 2e-5)
 }
 
 test "a flight that starts with a hop doesn't depend on the length of its steps" (hop: Hop) {
@@ -415,7 +420,7 @@ test "a flight that starts with a hop doesn't depend on the length of its steps"
 
 test "a hop that only grazes the ground has the right time to apogee" {
   launch = Hop { spike: 4, pause_us: 48_418, rise_ms: 2, pulse: 13 }.launch()
-  expect fly(launch.rocket(), 0.75).apogee.time.v.is_near(launch.plain_ascent(dt: 1e-7).1, 0.0005)
+  expect apogee_of(launch.rocket(), 0.75).time.v.is_near(launch.plain_ascent(dt: 1e-7).1, 0.0005)
 }
 
 test "the ground stops a rocket that turns twice within a hundredth of a second" {
@@ -443,12 +448,12 @@ test "the ground stops a rocket that turns twice within a hundredth of a second"
     pairs,
   }
 
-  expect fly(launch.rocket(), 0.0).apogee.time.v.is_near(launch.plain_ascent(dt: 1e-7).1, 2e-5)
+  expect apogee_of(launch.rocket(), 0.0).time.v.is_near(launch.plain_ascent(dt: 1e-7).1, 2e-5)
 }
 
 // Returns the top speed of a 1 kg rocket with no drag, whose mass hardly changes.
 fn top_speed_on(pairs: [(F64, F64)]) -> F64 {
-  fly(rocket_of(1000.0, 25.0, 1e-9, pairs), 0.0).top_speed
+  fly(rocket_of(1000.0, 25.0, 1e-9, pairs), 0.0, rod: 1.0).top_speed
 }
 
 test "the top speed is at burnout if the thrust stops all at once" {
@@ -469,7 +474,7 @@ test "a fall doesn't count toward the top speed, but a climb after apogee does" 
 
   // This pulse turns that fall into a climb at 216 m/s, which ends below the first peak.
   pulse: List<(F64, F64)> = [(65.0, 0.0), (65.000_001, 48.0 * g), (66.000_001, 48.0 * g)]
-  ascent = fly(rocket_of(1000.0, 25.0, 1e-9, slow_climb + pulse), 0.0)
+  ascent = fly(rocket_of(1000.0, 25.0, 1e-9, slow_climb + pulse), 0.0, rod: 1.0)
   expect ascent.apogee.time.v.is_near(40.0, 1e-4) and ascent.top_speed.is_near(22.0 * g, 1e-3)
 }
 
@@ -484,9 +489,11 @@ test "the top speed doesn't depend on the length of the steps" (dash: Dash) {
   (grams, loading) = (F64(dash.grams), F64(dash.loading))
   (newtons, burn) = (loading * grams / 1000.0 * g, 30.0 / loading)
   pairs = [(0.0, newtons), (burn, newtons), (burn + F64(dash.tail_ms) / 1000.0, 0.0)]
-  speeds = [pairs.list(), retraced(pairs, 2000)].map(
-    traced => fly(rocket_of(grams, F64(dash.millimeters), grams / 4.0, traced), 0.5).top_speed
-  )
+  speeds = [pairs.list(), retraced(pairs, 2000)].map(traced => {
+    rocket = rocket_of(grams, F64(dash.millimeters), grams / 4.0, traced)
+    fly(rocket, 0.5, rod: 1.0).top_speed
+  })
+
   expect speeds[0].is_near(speeds[1], 0.001)
 }
 
@@ -518,7 +525,7 @@ test "only the first climb past the rod counts" {
 
 test "the rod's length changes nothing but the speed off it" (sample: Sample, centimeters: u16) {
   launch = sample.launch()
-  usual = fly(launch.rocket(), launch.drag_coefficient)
+  usual = fly(launch.rocket(), launch.drag_coefficient, rod: 1.0)
   other = fly(launch.rocket(), launch.drag_coefficient, (F64(centimeters) + 1.0) / 100.0)
   expect other == Ascent { ..usual, rod_speed: other.rod_speed }
   expect 0.0 <= other.rod_speed <= usual.top_speed + 0.001
@@ -528,5 +535,5 @@ test "a fall from above 1 m is a crash, and one from below it isn't, on a rod of
   (newtons, rod) = (each(4.922, 4.966), each(0.5, 3.0))
   pairs = [(0.0, newtons), (0.1, newtons), (0.1001, 0.0), (2.0, 0.0), (2.5, 10.0), (3.0, 0.0)]
   rocket = rocket_of(100.0, 25.0, 1e-9, pairs)
-  expect fly(rocket, 0.0, rod).apogee == fly(rocket, 0.0).apogee
+  expect fly(rocket, 0.0, rod).apogee == apogee_of(rocket, 0.0)
 }

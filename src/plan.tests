@@ -14,7 +14,7 @@ test "the charge fires near apogee for any drag in the range" (grams: Grams, sha
   var request = request_for(F64(grams), [(0.2, 14.0), (0.3, 4.5), (1.8, 4.5), (1.9, 0.0)])
   request.settings.aim = aim
   :recommend(chosen) = make(request).advice else panic("these delays are close enough together")
-  apogee = fly(request.rocket, 0.6 + 0.3 * F64(share) / 255.0).apogee
+  apogee = fly(request.rocket, 0.6 + 0.3 * F64(share) / 255.0, request.settings.rod).apogee
   expect (1.9 + F64(chosen) - apogee.time.v).abs() <= 1.0005
 }
 
