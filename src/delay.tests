@@ -30,28 +30,29 @@ test "an apogee before burnout can only be met if it's within the tolerance" {
   expect choose([0, 3], early, 0.6, :closest) == :none_fits(:apogee_during_burn)
 }
 
-const ticket_coasts = Coasts { low_drag: 5.717, high_drag: 5.458 }
+// The ideal delays of a 70 g rocket on a C6, for drag coefficients of 0.7 and 0.8.
+const c6_coasts = Coasts { low_drag: 5.717, high_drag: 5.458 }
 
 test "aiming early gives the longest delay that isn't late, even if another is closer" {
   delays: Delays = each([3, 4, 5, 6, 7], [7, 5, 6, 5, 4])
-  expect choose(delays, ticket_coasts, 2, :closest) == :recommend(6)
-  expect choose(delays, ticket_coasts, 2, :early) == :recommend(5)
+  expect choose(delays, c6_coasts, 2, :closest) == :recommend(6)
+  expect choose(delays, c6_coasts, 2, :early) == :recommend(5)
 }
 
 test "a delay that equals the smaller ideal delay isn't late, whichever end that's from" {
-  ends = each(ticket_coasts, Coasts { low_drag: 5.458, high_drag: 5.717 })
+  ends = each(c6_coasts, Coasts { low_drag: 5.458, high_drag: 5.717 })
   expect choose([5.6, 5.458, 5, 5.459], ends, 1, :early) == :recommend(5.458)
 }
 
 test "if every delay is late, aiming early gives the closest, which needn't be the shortest" {
-  expect choose([5.5, 5.6, 7], ticket_coasts, 1, :early) == :recommend(5.6)
-  expect choose([7, 9], ticket_coasts, 1, :early) == :none_fits(:all_too_long)
+  expect choose([5.5, 5.6, 7], c6_coasts, 1, :early) == :recommend(5.6)
+  expect choose([7, 9], c6_coasts, 1, :early) == :none_fits(:all_too_long)
   expect choose([0, 3], Coasts { low_drag: -0.5, high_drag: -0.7 }, 1, :early) == :recommend(0)
 }
 
 test "aiming early never goes outside the tolerance, and never loses a recommendation" {
-  expect choose([4, 6], ticket_coasts, 1.717, :early) == :recommend(4)
-  expect choose([4, 6], ticket_coasts, 1.716, :early) == :recommend(6)
-  expect choose([4, 5.5, 5.6], ticket_coasts, 1, :early) == :recommend(5.6)
-  expect choose([4, 7], ticket_coasts, 1, :early) == :none_fits(:window_between_delays)
+  expect choose([4, 6], c6_coasts, 1.717, :early) == :recommend(4)
+  expect choose([4, 6], c6_coasts, 1.716, :early) == :recommend(6)
+  expect choose([4, 5.5, 5.6], c6_coasts, 1, :early) == :recommend(5.6)
+  expect choose([4, 7], c6_coasts, 1, :early) == :none_fits(:window_between_delays)
 }

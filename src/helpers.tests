@@ -9,7 +9,7 @@ pub fn curve_of(pairs: [(F64, F64)]) -> Curve {
   Curve.new(pairs.map(((time, thrust)) => Point { time, thrust }))
 }
 
-pub const c6_points = "0.05 2.0\n0.20 14.0\n0.30 6.0\n0.45 4.5\n1.80 4.2\n1.86 0.0\n"
+pub const c6_points = "0.05 2.0\n0.20 14.0\n0.30 6.0\n0.45 4.5\n1.80 4.2\n1.86 0.0"
 
 pub fn motor_of(header: Str, points: Str = c6_points) -> Motor {
   motor_file.parse("{header}\n{points}")[0]

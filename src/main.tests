@@ -1,11 +1,15 @@
 // These tests run the real main on a simulated machine.
 import server/scenarios { CommandResult, run_command, start_command }
+import ./helpers { c6_points }
+
+with scenarios
 
 const c6: [u8] = embed "../examples/c6.eng"
 const box: [u8] = embed "../examples/box.eng"
 
 const usual_rocket = "--dry-mass 70 --diameter 25 --propellant 11 --drag 0.7 0.9"
 const usual = "{usual_rocket} --delays 3,5,7"
+const empty_rocket = "--empty-mass 58 --diameter 25 --drag 0.7 0.9"
 
 fn with_tool(scene: fn()) {
   scenarios.run(main, autostart: false, () => {
@@ -15,7 +19,17 @@ fn with_tool(scene: fn()) {
   })
 }
 
-test "recommends a delay" with scenarios {
+// Nothing is printed but the message.
+fn expect_error(arguments: Str, message: Str, exit_code: Int = 2) {
+  expect run_command(arguments) == CommandResult { exit_code, stderr: "apogee: {message}\n" }
+}
+
+// A mistake in the command line also points to the help.
+fn expect_refusal(arguments: Str, message: Str) {
+  expect_error(arguments, "{message} (see --help)")
+}
+
+test "recommends a delay" {
   with_tool(() => {
     expect run_command("c6.eng {usual}") == CommandResult {
       stdout: """
@@ -39,7 +53,7 @@ test "recommends a delay" with scenarios {
   })
 }
 
-test "reports on a flight above 11 km" with scenarios {
+test "reports on a flight above 11 km" {
   with_tool(() => {
     scenarios.write_file("big.eng", "0.1 2200\n4 1800\n4.5 0\n")
     rocket = "--dry-mass 3000 --diameter 75 --propellant 4000 --drag 0.275 0.325"
@@ -66,8 +80,7 @@ test "reports on a flight above 11 km" with scenarios {
   })
 }
 
-test "a climb that passes 270 m/s before burnout gets a warning, and the same delay"
-    with scenarios {
+test "a climb that passes 270 m/s before burnout gets a warning, and the same delay" {
   with_tool(() => {
     scenarios.write_file("tail.txt", "0.02 200\n0.5 200\n2.0 20\n2.1 0\n")
     command = "tail.txt --diameter 38 --propellant 130 --drag 0.5 0.6 --delays 14,16,18"
@@ -114,7 +127,7 @@ test "a climb that passes 270 m/s before burnout gets a warning, and the same de
   })
 }
 
-test "the speed warning also follows the reason for having no delay" with scenarios {
+test "the speed warning also follows the reason for having no delay" {
   with_tool(() => {
     scenarios.write_file("fast.txt", "0.02 160\n0.8 160\n0.82 0\n")
     rocket = "--dry-mass 180 --diameter 29 --propellant 62 --drag 0.5 0.6"
@@ -142,7 +155,7 @@ test "the speed warning also follows the reason for having no delay" with scenar
   })
 }
 
-test "a delay with decimals is recommended as it was supplied" with scenarios {
+test "a delay with decimals is recommended as it was supplied" {
   with_tool(() => {
     result = run_command("c6.eng {usual_rocket} --delays 3.25,5.4,7.125 --tolerance 0.35")
     expect result.exit_code == 0
@@ -151,7 +164,7 @@ test "a delay with decimals is recommended as it was supplied" with scenarios {
   })
 }
 
-test "the ends of each option's range are accepted" with scenarios {
+test "the ends of each option's range are accepted" {
   with_tool(() => {
     result =
       run_command("c6.eng {usual_rocket} --drag 0 0 --delays 1000000000,0 --tolerance 1000000000")
@@ -162,7 +175,7 @@ test "the ends of each option's range are accepted" with scenarios {
   })
 }
 
-test "each --delays adds to the others" with scenarios {
+test "each --delays adds to the others" {
   with_tool(() => {
     result = run_command("c6.eng {usual_rocket} --delays 5 --delays 7")
     expect result.exit_code == 0 and result.stdout.contains("\nUse the 5 s delay.")
@@ -175,8 +188,7 @@ type WholeDelay = Int where 0 <= it <= 9
 type WholeDelays = List<WholeDelay> where 1 <= it.size <= 3
 type Split = List<WholeDelays> where 1 <= it.size <= 4
 
-test "every delay is considered, however they're split among options" (split: Split)
-    with scenarios {
+test "every delay is considered, however they're split among options" (split: Split) {
   lists = split.map(delays => delays.map(seconds => "{seconds}").join(","))
   with_tool(() => {
     result = run_command("c6.eng {usual_rocket} --delays {lists.join(" --delays ")}")
@@ -188,23 +200,24 @@ test "every delay is considered, however they're split among options" (split: Sp
   })
 }
 
-test "for any other option that's given twice, the last counts" with scenarios {
+test "for any other option that's given twice, the last counts" {
   earlier = "--dry-mass 9 --diameter 9 --propellant 9 --drag 0.1 0.2 --tolerance 9"
   with_tool(() => {
     expect run_command("c6.eng {earlier} {usual} --tolerance 1") == run_command("c6.eng {usual}")
   })
 }
 
-test "exits with 1 if there's no delay to recommend" with scenarios {
+test "exits with 1 if there's no delay to recommend" {
   with_tool(() => {
     tight = run_command("c6.eng {usual} --tolerance 0.5")
     expect tight.exit_code == 1 and not tight.stdout.contains("Use the")
     expect tight.stdout.contains("Some delays are too short, and the rest are too long.")
 
-    expect run_command("c6.eng {usual} --dry-mass 5000") == CommandResult {
+    expect_error(
+      "c6.eng {usual} --dry-mass 5000",
+      "the rocket stays on the pad, because the thrust never exceeds its weight",
       exit_code: 1,
-      stderr: "apogee: the rocket stays on the pad, because the thrust never exceeds its weight\n",
-    }
+    )
   })
 }
 
@@ -228,31 +241,28 @@ table Mistake           | options: Str              | message: Str {
   negative_tolerance    | "--tolerance -1"          | "--tolerance must be 0 to 1000000000"
 }
 
-test "a wrong option is named" with scenarios {
+test "a wrong option is named" {
   mistake = each(Mistake.all)
   with_tool(() => {
-    expect run_command("c6.eng {usual} {mistake.options}")
-      == CommandResult { exit_code: 2, stderr: "apogee: {mistake.message} (see --help)\n" }
+    expect_refusal("c6.eng {usual} {mistake.options}", mistake.message)
   })
 }
 
-test "a bad list of delays is refused, wherever it comes" with scenarios {
+test "a bad list of delays is refused, wherever it comes" {
   var lists: List<Text> = ["3", "5,7", "9"]
   lists[each(0..3)] = each("3,,7", "", "x", "-5", "5.0004", "1000000000.001")
   with_tool(() => {
-    expect run_command("c6.eng {usual_rocket} --delays={lists.join(" --delays=")}")
-      == CommandResult { exit_code: 2, stderr: "apogee: {bad_delays} (see --help)\n" }
+    expect_refusal("c6.eng {usual_rocket} --delays={lists.join(" --delays=")}", bad_delays)
   })
 }
 
-test "at least one --delays is needed" with scenarios {
+test "at least one --delays is needed" {
   with_tool(() => {
-    expect run_command("c6.eng {usual_rocket}")
-      == CommandResult { exit_code: 2, stderr: "apogee: --delays is needed (see --help)\n" }
+    expect_refusal("c6.eng {usual_rocket}", "--delays is needed")
   })
 }
 
-test "other input that can't be used exits with 2" with scenarios {
+test "other input that can't be used exits with 2" {
   (arguments, message) = each(
     ("x.eng {usual}", "\"x.eng\": no such file or folder"),
     ("bad.eng {usual}", "bad.eng: line 2: the time has to be later than the one before it"),
@@ -261,31 +271,29 @@ test "other input that can't be used exits with 2" with scenarios {
       "the flight is too long or too violent to work out. Check the inputs' units",
     ),
   )
-  with_tool(() => {
-    expect run_command(arguments) == CommandResult { exit_code: 2, stderr: "apogee: {message}\n" }
-  })
+  with_tool(() => expect_error(arguments, message))
 }
 
 const first_points = "0.05 2.0\n0.20 14.0\n0.30 6.0\n0.45 4.5\n"
 
-test "a RASP file that's cut short is refused" with scenarios {
+test "a RASP file that's cut short is refused" {
   with_tool(() => {
     scenarios.write_file("cut.eng", "; A C6\nC6 18 70 3-5-7 0.011 0.023 Example\n{first_points}")
-    expect run_command("cut.eng {usual}") == CommandResult {
-      exit_code: 2,
-      stderr: "apogee: cut.eng: line 6: the file may be cut short, because a whole curve ends at zero thrust\n",
-    }
+    expect_error(
+      "cut.eng {usual}",
+      "cut.eng: line 6: the file may be cut short, because a whole curve ends at zero thrust",
+    )
   })
 }
 
-test "a file with old Mac line ends gives the usual report" with scenarios {
+test "a file with old Mac line ends gives the usual report" {
   with_tool(() => {
     scenarios.write_file("mac.eng", c6.replace("\n", "\r"))
     expect run_command("mac.eng {usual}") == run_command("c6.eng {usual}")
   })
 }
 
-test "readings with no header may end above zero" with scenarios {
+test "readings with no header may end above zero" {
   with_tool(() => {
     scenarios.write_file("stand.txt", first_points)
     expect run_command("stand.txt {usual}") == CommandResult {
@@ -310,7 +318,7 @@ test "readings with no header may end above zero" with scenarios {
   })
 }
 
-test "a reader that goes away ends the tool with 141" with scenarios {
+test "a reader that goes away ends the tool with 141" {
   with_tool(() => {
     process = start_command("c6.eng {usual}")
     process.close_output()
@@ -321,11 +329,10 @@ test "a reader that goes away ends the tool with 141" with scenarios {
 // These are about comparing motors.
 const a8_points = "0.04 0.5\n0.22 9.7\n0.30 3.0\n0.67 2.2\n0.73 0"
 const b6_points = "0.05 2.0\n0.20 12.1\n0.30 5.2\n0.80 4.3\n0.86 0"
-const c6_points = "0.05 2.0\n0.20 14.0\n0.30 6.0\n0.45 4.5\n1.80 4.2\n1.86 0.0"
 const d12_points = "0.05 2.6\n0.28 29.7\n0.40 11.0\n1.55 8.5\n1.65 0"
 const f40_points = "0.02 50\n0.3 62\n1.8 25\n2.1 0"
 
-test "compares the motors of several files, and says which to fly" with scenarios {
+test "compares the motors of several files, and says which to fly" {
   with_tool(() => {
     scenarios.write_file(
       "small.eng",
@@ -348,7 +355,7 @@ test "compares the motors of several files, and says which to fly" with scenario
         {d12_points}
         """,
     )
-    options = "--empty-mass 58 --diameter 25 --drag 0.7 0.9 --mount 18"
+    options = "{empty_rocket} --mount 18"
     expect run_command("small.eng d12.eng {options}") == CommandResult {
       stdout: """
         Motor                       Apogee       Ideal delay  Off the rod  Delay
@@ -378,7 +385,7 @@ test "compares the motors of several files, and says which to fly" with scenario
   })
 }
 
-test "a motor that's exactly at each limit suits" with scenarios {
+test "a motor that's exactly at each limit suits" {
   with_tool(() => {
     scenarios.write_file(
       "box.eng",
@@ -427,7 +434,7 @@ test "a motor that's exactly at each limit suits" with scenarios {
   })
 }
 
-test "exits with 1 if no motor suits" with scenarios {
+test "exits with 1 if no motor suits" {
   with_tool(() => {
     scenarios.write_file(
       "box.eng",
@@ -461,7 +468,7 @@ test "exits with 1 if no motor suits" with scenarios {
   })
 }
 
-test "a plugged motor doesn't suit, and a tie goes to the first" with scenarios {
+test "a plugged motor doesn't suit, and a tie goes to the first" {
   with_tool(() => {
     scenarios.write_file(
       "box.eng",
@@ -478,8 +485,7 @@ test "a plugged motor doesn't suit, and a tie goes to the first" with scenarios 
         {c6_points}
         """,
     )
-    options = "--empty-mass 58 --diameter 25 --drag 0.7 0.9"
-    expect run_command("box.eng {options}") == CommandResult {
+    expect run_command("box.eng {empty_rocket}") == CommandResult {
       stdout: """
         Motor                        Apogee       Ideal delay  Off the rod  Delay
         Sample Works D12   437.8 to 505.0 m  6.584 to 7.323 s     17.4 m/s      -  plugged
@@ -507,7 +513,7 @@ test "a plugged motor doesn't suit, and a tie goes to the first" with scenarios 
   })
 }
 
-test "a motor that's too fast to predict doesn't suit" with scenarios {
+test "a motor that's too fast to predict doesn't suit" {
   with_tool(() => {
     scenarios.write_file(
       "box.eng",
@@ -551,7 +557,7 @@ test "a motor that's too fast to predict doesn't suit" with scenarios {
   })
 }
 
-test "a curve that's cut short is refused, even if its motor is too wide to fly" with scenarios {
+test "a curve that's cut short is refused, even if its motor is too wide to fly" {
   with_tool(() => {
     scenarios.write_file(
       "box.eng",
@@ -567,15 +573,15 @@ test "a curve that's cut short is refused, even if its motor is too wide to fly"
         {c6_points}
         """,
     )
-    options = "--empty-mass 58 --diameter 25 --drag 0.7 0.9 --mount 18"
-    expect run_command("box.eng {options}") == CommandResult {
-      exit_code: 2,
-      stderr: "apogee: box.eng: line 11: the file may be cut short, because a whole curve ends at zero thrust\n",
-    }
+    options = "{empty_rocket} --mount 18"
+    expect_error(
+      "box.eng {options}",
+      "box.eng: line 11: the file may be cut short, because a whole curve ends at zero thrust",
+    )
   })
 }
 
-test "a mistake in a later file is named, and nothing is printed" with scenarios {
+test "a mistake in a later file is named, and nothing is printed" {
   with_tool(() => {
     scenarios.write_file(
       "c6.eng",
@@ -592,22 +598,14 @@ test "a mistake in a later file is named, and nothing is printed" with scenarios
         {b6_points}
         """,
     )
-    options = "--empty-mass 58 --diameter 25 --drag 0.7 0.9"
-    expect run_command("c6.eng b6.eng {options}") == CommandResult {
-      exit_code: 2,
-      stderr: "apogee: b6.eng: line 2: the propellant can't be heavier than the loaded motor\n",
-    }
+    expect_error(
+      "c6.eng b6.eng {empty_rocket}",
+      "b6.eng: line 2: the propellant can't be heavier than the loaded motor",
+    )
   })
 }
 
-const empty_rocket = "--empty-mass 58 --diameter 25 --drag 0.7 0.9"
-
-fn expect_refusal(arguments: Str, message: Str) {
-  expect run_command(arguments)
-    == CommandResult { exit_code: 2, stderr: "apogee: {message} (see --help)\n" }
-}
-
-test "each form refuses the other's options" with scenarios {
+test "each form refuses the other's options" {
   with_tool(() => {
     for name in ["--dry-mass", "--propellant", "--delays"] {
       expect_refusal("c6.eng {empty_rocket} {name} 5", "{name} can't be used with --empty-mass")
@@ -624,14 +622,14 @@ test "each form refuses the other's options" with scenarios {
   })
 }
 
-test "each number of a comparison has to be above 0" with scenarios {
+test "each number of a comparison has to be above 0" {
   name = each("--empty-mass", "--diameter", "--mount", "--rod", "--rod-speed", "--ceiling")
   with_tool(() => {
     expect_refusal("c6.eng {empty_rocket} {name} {each(0, -1)}", "{name}: has to be above 0")
   })
 }
 
-test "each form names what it lacks" with scenarios {
+test "each form names what it lacks" {
   (arguments, message) = each(
     ("c6.eng", "--dry-mass is needed"),
     ("c6.eng --dry-mass 70", "--diameter is needed"),
@@ -647,7 +645,7 @@ test "each form names what it lacks" with scenarios {
   with_tool(() => expect_refusal(arguments, message))
 }
 
-test "a file that's missing, or has no motor, ends a comparison" with scenarios {
+test "a file that's missing, or has no motor, ends a comparison" {
   (file, message) = each(
     ("x.eng", "\"x.eng\": no such file or folder"),
     ("empty.eng", "empty.eng: the file has no motor"),
@@ -655,12 +653,11 @@ test "a file that's missing, or has no motor, ends a comparison" with scenarios 
   )
   with_tool(() => {
     scenarios.write_file("empty.eng", "")
-    expect run_command("c6.eng {file} {empty_rocket}")
-      == CommandResult { exit_code: 2, stderr: "apogee: {message}\n" }
+    expect_error("c6.eng {file} {empty_rocket}", message)
   })
 }
 
-// Every mass is a whole number of grams, so that the old form can be given the same ones.
+// Every mass is a whole number of grams, so that a plan on one motor can be given the same ones.
 data Candidate { points: Points, propellant: Grams, casing: Grams, delays: WholeDelays }
 
 table Points | text: Str {
@@ -679,15 +676,16 @@ fn Candidate.file(self) -> Text {
   "{@points.name} 18 70 {delays} {masses} Example\n{@points.text}\n"
 }
 
-fn Candidate.options(self) -> Text {
+// Plans a flight on this motor, in a rocket that weighs `empty_mass` without it.
+fn Candidate.options(self, empty_mass: Int) -> Text {
   delays = @delays.map(seconds => "{seconds}").join(",")
-  "--dry-mass {40 + @casing} --propellant {@propellant} --delays {delays}"
+  "--dry-mass {empty_mass + @casing} --propellant {@propellant} --delays {delays}"
 }
 
-test "each row is the same as for that motor alone, and the best has the old form's report" (
+test "each row is the same as for that motor alone, and the best has the report that it gets alone" (
   candidates: Candidates,
   is_early: Bool,
-) with scenarios {
+) {
   set_time_limit(120s)
   rocket = "--diameter 25 --drag 0.7 0.9 --tolerance 1.5" + if is_early { " --early" } else { "" }
   with_tool(() => {
@@ -702,7 +700,7 @@ test "each row is the same as for that motor alone, and the best has the old for
         run_command("one.eng --empty-mass 40 {rocket}").stdout.lines()[1].words().list().join(" ")
       expect alone == rows[index].replace("suits", "best")
       if rows[index].ends_with("best") {
-        planned = run_command("one.eng {candidate.options()} {rocket}").stdout
+        planned = run_command("one.eng {candidate.options(40)} {rocket}").stdout
         expect together.stdout.ends_with("\n\nFly the Example {candidate.points.name}.\n{planned}")
       }
     }
@@ -712,7 +710,7 @@ test "each row is the same as for that motor alone, and the best has the old for
 // These are about erring on the early side. On a C6, the ideal delays are 5.717 s and 5.458 s.
 const narrow_rocket = "--dry-mass 70 --diameter 25 --propellant 11 --drag 0.7 0.8"
 
-test "--early recommends the longest delay that isn't late, and not the closest" with scenarios {
+test "--early recommends the longest delay that isn't late, and not the closest" {
   with_tool(() => {
     expect run_command("c6.eng {narrow_rocket} --delays 3,4,5,6,7 --early") == CommandResult {
       stdout: """
@@ -760,7 +758,7 @@ test "--early recommends the longest delay that isn't late, and not the closest"
   })
 }
 
-test "a delay that equals the ideal delay as printed isn't late" with scenarios {
+test "a delay that equals the ideal delay as printed isn't late" {
   with_tool(() => {
     expect run_command("--early c6.eng {narrow_rocket} --delays 5.6,5.458 --delays 5,5.459")
       == CommandResult {
@@ -786,7 +784,7 @@ test "a delay that equals the ideal delay as printed isn't late" with scenarios 
   })
 }
 
-test "if every delay is late, --early gives the usual answer" with scenarios {
+test "if every delay is late, --early gives the usual answer" {
   with_tool(() => {
     expect run_command("c6.eng {narrow_rocket} --delays 5.5,5.7,7 --early") == CommandResult {
       stdout: """
@@ -831,7 +829,7 @@ test "if every delay is late, --early gives the usual answer" with scenarios {
   })
 }
 
-test "--early passes over a much closer delay if the tolerance allows it" with scenarios {
+test "--early passes over a much closer delay if the tolerance allows it" {
   with_tool(() => {
     expect run_command("c6.eng {narrow_rocket} --delays 2,4,6 --tolerance 2 --early")
       == CommandResult {
@@ -856,7 +854,7 @@ test "--early passes over a much closer delay if the tolerance allows it" with s
   })
 }
 
-test "--early gives the usual answer if only a late delay is within the tolerance" with scenarios {
+test "--early gives the usual answer if only a late delay is within the tolerance" {
   with_tool(() => {
     result = run_command("c6.eng {narrow_rocket} --delays 2,4,6 --early")
     expect result == run_command("c6.eng {narrow_rocket} --delays 2,4,6")
@@ -864,7 +862,7 @@ test "--early gives the usual answer if only a late delay is within the toleranc
   })
 }
 
-test "--early sets a comparison's delays" with scenarios {
+test "--early sets a comparison's delays" {
   with_tool(() => {
     scenarios.write_file(
       "box.eng",
@@ -908,8 +906,7 @@ test "--early sets a comparison's delays" with scenarios {
   })
 }
 
-test "with --early, a motor still suits if only a late delay is within the tolerance"
-    with scenarios {
+test "with --early, a motor still suits if only a late delay is within the tolerance" {
   with_tool(() => {
     scenarios.write_file("box.eng", "C6 18 70 4-6 0.011 0.023 Example\n{c6_points}")
     result = run_command("box.eng {empty_rocket} --early")
@@ -918,7 +915,7 @@ test "with --early, a motor still suits if only a late delay is within the toler
   })
 }
 
-test "--early takes no value, and may be given twice" with scenarios {
+test "--early takes no value, and may be given twice" {
   with_tool(() => {
     command = "c6.eng {each(usual, empty_rocket)}"
     expect_refusal("{command} --early=yes", "--early doesn't take a value")
@@ -927,14 +924,14 @@ test "--early takes no value, and may be given twice" with scenarios {
 }
 
 // These are about noise after the burn.
-test "noise after the burn changes nothing" with scenarios {
+test "noise after the burn changes nothing" {
   with_tool(() => {
     scenarios.write_file("stand.txt", "{c6_points}\n1.9 0\n3.5 0\n3.6 0.01\n3.7 0\n")
     expect run_command("stand.txt {usual}") == run_command("c6.eng {usual}")
   })
 }
 
-test "a faint tail counts as zero, unless a later reading isn't faint" with scenarios {
+test "a faint tail counts as zero, unless a later reading isn't faint" {
   with_tool(() => {
     burn = "{first_points}1.80 4.2\n1.86 0.13\n2.5 0.05"
     scenarios.write_file(
@@ -979,13 +976,13 @@ test "a faint tail counts as zero, unless a later reading isn't faint" with scen
   })
 }
 
-test "a RASP file that ends on a faint reading is cut short" with scenarios {
+test "a RASP file that ends on a faint reading is cut short" {
   with_tool(() => {
     scenarios.write_file("cut.eng", concat([c6, "3.5 0\n3.6 0.01\n"]))
-    expect run_command("cut.eng {each(usual, empty_rocket)}") == CommandResult {
-      exit_code: 2,
-      stderr: "apogee: cut.eng: line 10: the file may be cut short, because a whole curve ends at zero thrust\n",
-    }
+    expect_error(
+      "cut.eng {each(usual, empty_rocket)}",
+      "cut.eng: line 10: the file may be cut short, because a whole curve ends at zero thrust",
+    )
   })
 }
 
@@ -995,24 +992,21 @@ const late_points = "30.05 2.0\n30.20 14.0\n30.30 6.0\n30.45 4.5\n31.80 4.2\n31.
 const starts_late =
   "the curve starts late, so count from ignition or add a zero where thrust begins"
 
-test "a curve that starts late is refused" with scenarios {
+test "a curve that starts late is refused" {
   with_tool(() => {
     scenarios.write_file("stand.txt", late_points)
-    expect run_command("stand.txt {usual}")
-      == CommandResult { exit_code: 2, stderr: "apogee: stand.txt: line 1: {starts_late}\n" }
+    expect_error("stand.txt {usual}", "stand.txt: line 1: {starts_late}")
   })
 }
 
-test "a comparison refuses a curve that starts late, even if its motor is too wide to fly"
-    with scenarios {
+test "a comparison refuses a curve that starts late, even if its motor is too wide to fly" {
   with_tool(() => {
     scenarios.write_file("box.eng", concat([c6, "C6 29 70 5 0.011 0.023 Example\n{late_points}"]))
-    expect run_command("box.eng {empty_rocket}")
-      == CommandResult { exit_code: 2, stderr: "apogee: box.eng: line 10: {starts_late}\n" }
+    expect_error("box.eng {empty_rocket}", "box.eng: line 10: {starts_late}")
   })
 }
 
-test "a zero where thrust begins makes up for an offset clock" with scenarios {
+test "a zero where thrust begins makes up for an offset clock" {
   with_tool(() => {
     scenarios.write_file("stand.txt", "30 0\n{late_points}")
     result = run_command("stand.txt {usual}")
@@ -1022,7 +1016,7 @@ test "a zero where thrust begins makes up for an offset clock" with scenarios {
 }
 
 // These are about leaving the rod too slowly.
-test "a rocket that leaves the rod too slowly gets a warning, and the same delay" with scenarios {
+test "a rocket that leaves the rod too slowly gets a warning, and the same delay" {
   with_tool(() => {
     expect run_command("c6.eng {usual} --dry-mass 220") == CommandResult {
       stdout: """
@@ -1047,7 +1041,7 @@ test "a rocket that leaves the rod too slowly gets a warning, and the same delay
   })
 }
 
-test "the rod warning goes by --rod and --rod-speed" with scenarios {
+test "the rod warning goes by --rod and --rod-speed" {
   with_tool(() => {
     scenarios.write_file("stand.txt", "30 0\n{late_points}")
     expect run_command("stand.txt {usual} --dry-mass 137 --rod 2 --rod-speed 14") == CommandResult {
@@ -1074,8 +1068,7 @@ test "the rod warning goes by --rod and --rod-speed" with scenarios {
   })
 }
 
-test "the speed off the rod is judged as it's printed, and is 0 if the rocket never gets there"
-    with scenarios {
+test "the speed off the rod is judged as it's printed, and is 0 if the rocket never gets there" {
   (options, speed) = each(("--rod-speed 16.200001", "16.2"), ("--rod 270", "0.0"))
   with_tool(() => {
     plain = run_command("c6.eng {usual}")
@@ -1101,14 +1094,13 @@ test "a report has the rod warning exactly when a comparison calls the flight to
   candidate: Candidate,
   empty_mass: EmptyMass,
   rod: Rod,
-) with scenarios {
+) {
   set_time_limit(120s)
   rocket = "--diameter 25 --drag 0.7 0.9{rod.options}"
   with_tool(() => {
     scenarios.write_file("one.eng", candidate.file())
     compared = run_command("one.eng --empty-mass {empty_mass} {rocket}").stdout
-    dry_mass = empty_mass + candidate.casing
-    planned = run_command("one.eng {candidate.options()} --dry-mass {dry_mass} {rocket}").stdout
+    planned = run_command("one.eng {candidate.options(empty_mass)} {rocket}").stdout
     expect planned.starts_with("The motor gives") and not compared.contains("leaves the rod")
 
     row = compared.lines()[1]
@@ -1123,7 +1115,7 @@ test "a report has the rod warning exactly when a comparison calls the flight to
 }
 
 // These are about a motor that's wider than the rocket.
-test "a mount can be as wide as the rocket, but no wider" with scenarios {
+test "a mount can be as wide as the rocket, but no wider" {
   with_tool(() => {
     scenarios.write_file("box.eng", box)
     command = "box.eng --empty-mass 180 --mount 24 --rod 2 --drag 0.7 0.9"
@@ -1139,14 +1131,14 @@ test "a mount can be as wide as the rocket, but no wider" with scenarios {
 }
 
 // These are about points on a header's line.
-test "points that are pasted onto a header's line are refused" with scenarios {
-  options = each("{usual} --dry-mass 130", "{empty_rocket}")
+test "points that are pasted onto a header's line are refused" {
+  options = each("{usual} --dry-mass 130", empty_rocket)
   with_tool(() => {
     pasted = c6.replace("Example\n0.05 2.0\n", "Example 0.05 2.0 ")
     scenarios.write_file("pasted.eng", pasted)
-    expect run_command("pasted.eng {options}") == CommandResult {
-      exit_code: 2,
-      stderr: "apogee: pasted.eng: line 2: the maker ends in two numbers, but each point needs its own line\n",
-    }
+    expect_error(
+      "pasted.eng {options}",
+      "pasted.eng: line 2: the maker ends in two numbers, but each point needs its own line",
+    )
   })
 }
