@@ -11,6 +11,32 @@ const usual_rocket = "--dry-mass 70 --diameter 25 --propellant 11 --drag 0.7 0.9
 const usual = "{usual_rocket} --delays 3,5,7"
 const empty_rocket = "--empty-mass 58 --diameter 25 --drag 0.7 0.9"
 
+// How a report starts for `usual_rocket` on the C6, which is also `empty_rocket` with that motor.
+const usual_flight = """
+  The motor gives 9.04 Ns, and burns out at 1.860 s.
+
+  Drag coefficient              0.7            0.9
+  Apogee                    289.2 m        258.6 m
+    per +0.1 of drag        -17.8 m        -13.2 m
+  Time to apogee            7.577 s        7.091 s
+    per +0.1 of drag       -0.278 s       -0.213 s
+  Ideal delay               5.717 s        5.231 s
+  """
+
+// The same rocket, with a narrower range of drag.
+const narrow_rocket = "--dry-mass 70 --diameter 25 --propellant 11 --drag 0.7 0.8"
+
+const narrow_flight = """
+  The motor gives 9.04 Ns, and burns out at 1.860 s.
+
+  Drag coefficient              0.7            0.8
+  Apogee                    289.2 m        272.7 m
+    per +0.1 of drag        -17.8 m        -15.2 m
+  Time to apogee            7.577 s        7.318 s
+    per +0.1 of drag       -0.278 s       -0.242 s
+  Ideal delay               5.717 s        5.458 s
+  """
+
 fn with_tool(scene: fn()) {
   scenarios.run(main, autostart: false, () => {
     scenarios.write_file("c6.eng", c6)
@@ -33,14 +59,7 @@ test "recommends a delay" {
   with_tool(() => {
     expect run_command("c6.eng {usual}") == CommandResult {
       stdout: """
-        The motor gives 9.04 Ns, and burns out at 1.860 s.
-
-        Drag coefficient              0.7            0.9
-        Apogee                    289.2 m        258.6 m
-          per +0.1 of drag        -17.8 m        -13.2 m
-        Time to apogee            7.577 s        7.091 s
-          per +0.1 of drag       -0.278 s       -0.213 s
-        Ideal delay               5.717 s        5.231 s
+        {usual_flight}
 
         3 s delay           2.717 s early  2.231 s early
         5 s delay           0.717 s early  0.231 s early  fits
@@ -365,14 +384,7 @@ test "compares the motors of several files, and says which to fly" {
         Sample Works D12                 -                 -            -      -  too wide
 
         Fly the Example C6.
-        The motor gives 9.04 Ns, and burns out at 1.860 s.
-
-        Drag coefficient              0.7            0.9
-        Apogee                    289.2 m        258.6 m
-          per +0.1 of drag        -17.8 m        -13.2 m
-        Time to apogee            7.577 s        7.091 s
-          per +0.1 of drag       -0.278 s       -0.213 s
-        Ideal delay               5.717 s        5.231 s
+        {usual_flight}
 
         3 s delay           2.717 s early  2.231 s early
         5 s delay           0.717 s early  0.231 s early  fits
@@ -495,14 +507,7 @@ test "a plugged motor doesn't suit, and a tie goes to the first" {
         Example C6         258.6 to 289.2 m  5.231 to 5.717 s     16.2 m/s  5.5 s  suits
 
         Fly the Zenith C6.
-        The motor gives 9.04 Ns, and burns out at 1.860 s.
-
-        Drag coefficient              0.7            0.9
-        Apogee                    289.2 m        258.6 m
-          per +0.1 of drag        -17.8 m        -13.2 m
-        Time to apogee            7.577 s        7.091 s
-          per +0.1 of drag       -0.278 s       -0.213 s
-        Ideal delay               5.717 s        5.231 s
+        {usual_flight}
 
         5 s delay           0.717 s early  0.231 s early  fits
 
@@ -707,21 +712,11 @@ test "each row is the same as for that motor alone, and the best has the report 
   })
 }
 
-// These are about erring on the early side. On a C6, the ideal delays are 5.717 s and 5.458 s.
-const narrow_rocket = "--dry-mass 70 --diameter 25 --propellant 11 --drag 0.7 0.8"
-
 test "--early recommends the longest delay that isn't late, and not the closest" {
   with_tool(() => {
     expect run_command("c6.eng {narrow_rocket} --delays 3,4,5,6,7 --early") == CommandResult {
       stdout: """
-        The motor gives 9.04 Ns, and burns out at 1.860 s.
-
-        Drag coefficient              0.7            0.8
-        Apogee                    289.2 m        272.7 m
-          per +0.1 of drag        -17.8 m        -15.2 m
-        Time to apogee            7.577 s        7.318 s
-          per +0.1 of drag       -0.278 s       -0.242 s
-        Ideal delay               5.717 s        5.458 s
+        {narrow_flight}
 
         3 s delay           2.717 s early  2.458 s early
         4 s delay           1.717 s early  1.458 s early
@@ -736,14 +731,7 @@ test "--early recommends the longest delay that isn't late, and not the closest"
 
     expect run_command("c6.eng {narrow_rocket} --delays 3,4,5,6,7") == CommandResult {
       stdout: """
-        The motor gives 9.04 Ns, and burns out at 1.860 s.
-
-        Drag coefficient              0.7            0.8
-        Apogee                    289.2 m        272.7 m
-          per +0.1 of drag        -17.8 m        -15.2 m
-        Time to apogee            7.577 s        7.318 s
-          per +0.1 of drag       -0.278 s       -0.242 s
-        Ideal delay               5.717 s        5.458 s
+        {narrow_flight}
 
         3 s delay           2.717 s early  2.458 s early
         4 s delay           1.717 s early  1.458 s early
@@ -763,14 +751,7 @@ test "a delay that equals the ideal delay as printed isn't late" {
     expect run_command("--early c6.eng {narrow_rocket} --delays 5.6,5.458 --delays 5,5.459")
       == CommandResult {
         stdout: """
-          The motor gives 9.04 Ns, and burns out at 1.860 s.
-
-          Drag coefficient              0.7            0.8
-          Apogee                    289.2 m        272.7 m
-            per +0.1 of drag        -17.8 m        -15.2 m
-          Time to apogee            7.577 s        7.318 s
-            per +0.1 of drag       -0.278 s       -0.242 s
-          Ideal delay               5.717 s        5.458 s
+          {narrow_flight}
 
           5 s delay           0.717 s early  0.458 s early  fits
           5.458 s delay       0.259 s early      at apogee  fits
@@ -784,18 +765,19 @@ test "a delay that equals the ideal delay as printed isn't late" {
   })
 }
 
+// A table's column is a space narrower if no delay is early at that end of the drag range.
+fn shrink_column(flight: Str, column: Int) -> Text {
+  at = [20, 35][column]
+  lines = flight.lines()
+  rows = lines[2..].map(row => row[..at] + row[at + 1..])
+  "{lines[0]}\n\n{rows.join("\n")}"
+}
+
 test "if every delay is late, --early gives the usual answer" {
   with_tool(() => {
     expect run_command("c6.eng {narrow_rocket} --delays 5.5,5.7,7 --early") == CommandResult {
       stdout: """
-        The motor gives 9.04 Ns, and burns out at 1.860 s.
-
-        Drag coefficient              0.7           0.8
-        Apogee                    289.2 m       272.7 m
-          per +0.1 of drag        -17.8 m       -15.2 m
-        Time to apogee            7.577 s       7.318 s
-          per +0.1 of drag       -0.278 s      -0.242 s
-        Ideal delay               5.717 s       5.458 s
+        {shrink_column(narrow_flight, 1)}
 
         5.5 s delay         0.217 s early  0.042 s late  fits
         5.7 s delay         0.017 s early  0.242 s late  fits
@@ -809,14 +791,7 @@ test "if every delay is late, --early gives the usual answer" {
     expect run_command("c6.eng {narrow_rocket} --delays 7,9 --early") == CommandResult {
       exit_code: 1,
       stdout: """
-        The motor gives 9.04 Ns, and burns out at 1.860 s.
-
-        Drag coefficient             0.7           0.8
-        Apogee                   289.2 m       272.7 m
-          per +0.1 of drag       -17.8 m       -15.2 m
-        Time to apogee           7.577 s       7.318 s
-          per +0.1 of drag      -0.278 s      -0.242 s
-        Ideal delay              5.717 s       5.458 s
+        {shrink_column(shrink_column(narrow_flight, 1), 0)}
 
         7 s delay           1.283 s late  1.542 s late
         9 s delay           3.283 s late  3.542 s late
@@ -834,14 +809,7 @@ test "--early passes over a much closer delay if the tolerance allows it" {
     expect run_command("c6.eng {narrow_rocket} --delays 2,4,6 --tolerance 2 --early")
       == CommandResult {
         stdout: """
-          The motor gives 9.04 Ns, and burns out at 1.860 s.
-
-          Drag coefficient              0.7            0.8
-          Apogee                    289.2 m        272.7 m
-            per +0.1 of drag        -17.8 m        -15.2 m
-          Time to apogee            7.577 s        7.318 s
-            per +0.1 of drag       -0.278 s       -0.242 s
-          Ideal delay               5.717 s        5.458 s
+          {narrow_flight}
 
           2 s delay           3.717 s early  3.458 s early
           4 s delay           1.717 s early  1.458 s early  fits
@@ -884,14 +852,7 @@ test "--early sets a comparison's delays" {
         Example C6  272.7 to 289.2 m  5.458 to 5.717 s     16.2 m/s    5 s  best
 
         Fly the Example C6.
-        The motor gives 9.04 Ns, and burns out at 1.860 s.
-
-        Drag coefficient              0.7            0.8
-        Apogee                    289.2 m        272.7 m
-          per +0.1 of drag        -17.8 m        -15.2 m
-        Time to apogee            7.577 s        7.318 s
-          per +0.1 of drag       -0.278 s       -0.242 s
-        Ideal delay               5.717 s        5.458 s
+        {narrow_flight}
 
         3 s delay           2.717 s early  2.458 s early
         4 s delay           1.717 s early  1.458 s early  fits
