@@ -5,11 +5,11 @@ import ./helpers { c6_points }
 with scenarios
 
 const c6: [u8] = embed "../examples/c6.eng"
-const box: [u8] = embed "../examples/box.eng"
+pub const box: [u8] = embed "../examples/box.eng"
 
-const usual_rocket = "--dry-mass 70 --diameter 25 --propellant 11 --drag 0.7 0.9"
-const usual = "{usual_rocket} --delays 3,5,7"
-const empty_rocket = "--empty-mass 58 --diameter 25 --drag 0.7 0.9"
+pub const usual_rocket = "--dry-mass 70 --diameter 25 --propellant 11 --drag 0.7 0.9"
+pub const usual = "{usual_rocket} --delays 3,5,7"
+pub const empty_rocket = "--empty-mass 58 --diameter 25 --drag 0.7 0.9"
 
 // How a report starts for `usual_rocket` on the C6, which is also `empty_rocket` with that motor.
 const usual_flight = """
@@ -37,7 +37,7 @@ const narrow_flight = """
   Ideal delay               5.717 s        5.458 s
   """
 
-fn with_tool(scene: fn()) {
+pub fn with_tool(scene: fn()) {
   scenarios.run(main, autostart: false, () => {
     scenarios.write_file("c6.eng", c6)
     scenarios.write_file("bad.eng", "0.2 14\n0.1 5\n")
@@ -51,7 +51,7 @@ fn expect_error(arguments: Str, message: Str, exit_code: Int = 2) {
 }
 
 // A mistake in the command line also points to the help.
-fn expect_refusal(arguments: Str, message: Str) {
+pub fn expect_refusal(arguments: Str, message: Str) {
   expect_error(arguments, "{message} (see --help)")
 }
 
@@ -183,48 +183,8 @@ test "a delay with decimals is recommended as it was supplied" {
   })
 }
 
-test "the ends of each option's range are accepted" {
-  with_tool(() => {
-    result =
-      run_command("c6.eng {usual_rocket} --drag 0 0 --delays 1000000000,0 --tolerance 1000000000")
-    expect result.exit_code == 0 and result.stdout.contains("\nUse the 0 s delay.")
-
-    exact = run_command("c6.eng {usual_rocket} --drag 0.7 0.7 --delays 5.716,5.717 --tolerance 0")
-    expect exact.exit_code == 0 and exact.stdout.contains("\nUse the 5.717 s delay.")
-  })
-}
-
-test "each --delays adds to the others" {
-  with_tool(() => {
-    result = run_command("c6.eng {usual_rocket} --delays 5 --delays 7")
-    expect result.exit_code == 0 and result.stdout.contains("\nUse the 5 s delay.")
-    expect run_command("c6.eng --delays 7,5 {usual_rocket} --delays 7 --delays 3")
-      == run_command("c6.eng {usual}")
-  })
-}
-
 type WholeDelay = Int where 0 <= it <= 9
-type WholeDelays = List<WholeDelay> where 1 <= it.size <= 3
-type Split = List<WholeDelays> where 1 <= it.size <= 4
-
-test "every delay is considered, however they're split among options" (split: Split) {
-  lists = split.map(delays => delays.map(seconds => "{seconds}").join(","))
-  with_tool(() => {
-    result = run_command("c6.eng {usual_rocket} --delays {lists.join(" --delays ")}")
-    expect result == run_command("c6.eng {usual_rocket} --delays {lists.join(",")}")
-    for seconds in 0..=9 {
-      expect result.stdout.contains("\n{seconds} s delay")
-        == split.any(delays => delays.has(seconds))
-    }
-  })
-}
-
-test "for any other option that's given twice, the last counts" {
-  earlier = "--dry-mass 9 --diameter 9 --propellant 9 --drag 0.1 0.2 --tolerance 9"
-  with_tool(() => {
-    expect run_command("c6.eng {earlier} {usual} --tolerance 1") == run_command("c6.eng {usual}")
-  })
-}
+pub type WholeDelays = List<WholeDelay> where 1 <= it.size <= 3
 
 test "exits with 1 if there's no delay to recommend" {
   with_tool(() => {
@@ -237,47 +197,6 @@ test "exits with 1 if there's no delay to recommend" {
       "the rocket stays on the pad, because the thrust never exceeds its weight",
       exit_code: 1,
     )
-  })
-}
-
-const bad_delays =
-  "--delays has to be a list of seconds such as 3,5,7.5, with at most three decimals"
-
-table Mistake           | options: Str              | message: Str {
-  no_mass               | "--dry-mass 0"            | "--dry-mass: has to be above 0"
-  no_width              | "--diameter -25"          | "--diameter: has to be above 0"
-  not_a_number          | "--propellant nan"        | "--propellant has to be a number, such as 0.5 or 1e-8"
-  negative_drag         | "--drag -1 1"             | "--drag: can't be negative"
-  reversed_drag         | "--drag 0.9 0.7"          | "--drag takes the lower coefficient first"
-  missing_delay         | "--delays 3,,7"           | bad_delays
-  no_delays             | "--delays="               | bad_delays
-  negative_delay        | "--delays 3,-5"           | bad_delays
-  too_precise_delay     | "--delays 5.0004"         | bad_delays
-  too_long_delay        | "--delays 1000000000.001" | bad_delays
-  too_precise_tolerance | "--tolerance 0.7165"      | "--tolerance has to be a number with at most 3 decimal places"
-  no_rod                | "--rod 0"                 | "--rod: has to be above 0"
-  negative_rod_speed    | "--rod-speed -1"          | "--rod-speed: has to be above 0"
-  negative_tolerance    | "--tolerance -1"          | "--tolerance must be 0 to 1000000000"
-}
-
-test "a wrong option is named" {
-  mistake = each(Mistake.all)
-  with_tool(() => {
-    expect_refusal("c6.eng {usual} {mistake.options}", mistake.message)
-  })
-}
-
-test "a bad list of delays is refused, wherever it comes" {
-  var lists: List<Text> = ["3", "5,7", "9"]
-  lists[each(0..3)] = each("3,,7", "", "x", "-5", "5.0004", "1000000000.001")
-  with_tool(() => {
-    expect_refusal("c6.eng {usual_rocket} --delays={lists.join(" --delays=")}", bad_delays)
-  })
-}
-
-test "at least one --delays is needed" {
-  with_tool(() => {
-    expect_refusal("c6.eng {usual_rocket}", "--delays is needed")
   })
 }
 
@@ -610,46 +529,6 @@ test "a mistake in a later file is named, and nothing is printed" {
   })
 }
 
-test "each form refuses the other's options" {
-  with_tool(() => {
-    for name in ["--dry-mass", "--propellant", "--delays"] {
-      expect_refusal("c6.eng {empty_rocket} {name} 5", "{name} can't be used with --empty-mass")
-    }
-
-    expect_refusal(
-      "c6.eng {empty_rocket} --delays 3,5,7",
-      "--delays can't be used with --empty-mass",
-    )
-    expect_refusal("c6.eng {usual} --empty-mass 58", "--dry-mass can't be used with --empty-mass")
-    for name in ["--mount", "--ceiling"] {
-      expect_refusal("c6.eng {usual} {name} 1", "{name} can only be used with --empty-mass")
-    }
-  })
-}
-
-test "each number of a comparison has to be above 0" {
-  name = each("--empty-mass", "--diameter", "--mount", "--rod", "--rod-speed", "--ceiling")
-  with_tool(() => {
-    expect_refusal("c6.eng {empty_rocket} {name} {each(0, -1)}", "{name}: has to be above 0")
-  })
-}
-
-test "each form names what it lacks" {
-  (arguments, message) = each(
-    ("c6.eng", "--dry-mass is needed"),
-    ("c6.eng --dry-mass 70", "--diameter is needed"),
-    ("c6.eng --dry-mass 70 --diameter 25", "--propellant is needed"),
-    ("c6.eng --dry-mass 70 --diameter 25 --propellant 11", "--drag is needed"),
-    ("{usual}", "too few arguments for CURVE: expected 1"),
-    ("c6.eng c6.eng {usual}", "too many arguments for CURVE: expected 1"),
-    ("c6.eng --empty-mass 58", "--diameter is needed"),
-    ("c6.eng --empty-mass 58 --diameter 25", "--drag is needed"),
-    ("c6.eng {empty_rocket} --drag 0.9 0.7", "--drag takes the lower coefficient first"),
-    ("{empty_rocket}", "too few arguments for FILE: expected at least 1"),
-  )
-  with_tool(() => expect_refusal(arguments, message))
-}
-
 test "a file that's missing, or has no motor, ends a comparison" {
   (file, message) = each(
     ("x.eng", "\"x.eng\": no such file or folder"),
@@ -876,14 +755,6 @@ test "with --early, a motor still suits if only a late delay is within the toler
   })
 }
 
-test "--early takes no value, and may be given twice" {
-  with_tool(() => {
-    command = "c6.eng {each(usual, empty_rocket)}"
-    expect_refusal("{command} --early=yes", "--early doesn't take a value")
-    expect run_command("{command} --early --early") == run_command("{command} --early")
-  })
-}
-
 // These are about noise after the burn.
 test "noise after the burn changes nothing" {
   with_tool(() => {
@@ -1072,22 +943,6 @@ test "a report has the rod warning exactly when a comparison calls the flight to
     } else {
       expect not planned.contains("leaves the rod")
     }
-  })
-}
-
-// These are about a motor that's wider than the rocket.
-test "a mount can be as wide as the rocket, but no wider" {
-  with_tool(() => {
-    scenarios.write_file("box.eng", box)
-    command = "box.eng --empty-mass 180 --mount 24 --rod 2 --drag 0.7 0.9"
-    expect_refusal(
-      "{command} --diameter {each("18", "23.999")}",
-      "--mount can't be above --diameter, because the diameter is the rocket's widest part",
-    )
-
-    result = run_command("{command} --diameter 24")
-    expect result.exit_code == 0 and result.stdout.contains("\nFly the Sample Works D12.\n")
-    expect result.stdout.contains("\nUse the 5 s delay.")
   })
 }
 
