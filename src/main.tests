@@ -6,24 +6,18 @@ import ./helpers { c6_points }
 with scenarios
 
 pub const c6: [u8] = embed "../examples/c6.eng"
-
 pub const box: [u8] = embed "../examples/box.eng"
 
 pub const a8_points = "0.04 0.5\n0.22 9.7\n0.30 3.0\n0.67 2.2\n0.73 0"
-
 pub const b6_points = "0.05 2.0\n0.20 12.1\n0.30 5.2\n0.80 4.3\n0.86 0"
-
 pub const d12_points = "0.05 2.6\n0.28 29.7\n0.40 11.0\n1.55 8.5\n1.65 0"
-
 pub const f40_points = "0.02 50\n0.3 62\n1.8 25\n2.1 0"
 
 // The C6's points, on a clock that was started 30 s before ignition.
 pub const late_points = "30.05 2.0\n30.20 14.0\n30.30 6.0\n30.45 4.5\n31.80 4.2\n31.86 0.0\n"
 
 pub const usual_rocket = "--dry-mass 70 --diameter 25 --propellant 11 --drag 0.7 0.9"
-
 pub const usual = "{usual_rocket} --delays 3,5,7"
-
 pub const empty_rocket = "--empty-mass 58 --diameter 25 --drag 0.7 0.9"
 
 // How a report starts for `usual_rocket` on the C6, which is also `empty_rocket` with that motor.

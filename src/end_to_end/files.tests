@@ -2,7 +2,7 @@
 import server/scenarios { CommandResult, run_command }
 import ../helpers { c6_points }
 import ../main {
-  a8_points, b6_points, c6, empty_rocket, expect_error, late_points, usual, with_tool,
+  a8_points, b6_points, c6, d12_points, empty_rocket, expect_error, late_points, usual, with_tool,
 }
 
 with scenarios
@@ -11,6 +11,33 @@ test "a file with old Mac line ends gives the usual report" {
   with_tool(() => {
     scenarios.write_file("mac.eng", c6.replace("\n", "\r"))
     expect run_command("mac.eng {usual}") == run_command("c6.eng {usual}")
+  })
+}
+
+test "a plan takes no number from a header, even that of a motor that's wider than the rocket" {
+  with_tool(() => {
+    scenarios.write_file("d12.eng", "D12 24 70 S,M,L 0.0426 0.0211 Sample Works\n{d12_points}\n")
+    rocket = "--dry-mass 120 --diameter 18 --propellant 21.1 --drag 0.7 0.8"
+    expect run_command("d12.eng {rocket} --delays 3,5,7,8") == CommandResult {
+      stdout: """
+        The motor gives 17.86 Ns, and burns out at 1.650 s.
+
+        Drag coefficient              0.7            0.8
+        Apogee                    541.5 m        518.1 m
+          per +0.1 of drag        -24.9 m        -22.2 m
+        Time to apogee           10.472 s       10.188 s
+          per +0.1 of drag       -0.298 s       -0.269 s
+        Ideal delay               8.822 s        8.538 s
+
+        3 s delay           5.822 s early  5.538 s early
+        5 s delay           3.822 s early  3.538 s early
+        7 s delay           1.822 s early  1.538 s early
+        8 s delay           0.822 s early  0.538 s early  fits
+
+        Use the 8 s delay. It fires within 0.822 s of apogee, and the tolerance is 1 s.
+
+        """,
+    }
   })
 }
 
@@ -59,6 +86,21 @@ test "a mistake in a later file is named, and nothing is printed" {
       "c6.eng b6.eng {empty_rocket}",
       "b6.eng: line 2: the propellant can't be heavier than the loaded motor",
     )
+  })
+}
+
+test "a motor with no points is named by its header's line, before a later mistake" {
+  with_tool(() => {
+    rest = """
+      B6 18 70 2-4-6 0.0056 0.0182 Example
+      ; Its points are lost.
+      D12 24 70 0-3-5-7 0.0211 0.0426 Sample Works
+      0.05 2.6
+      0.28 29.7
+
+      """
+    scenarios.write_file("box.eng", concat([c6, rest]))
+    expect_error("box.eng {empty_rocket}", "box.eng: line 9: the curve has no thrust")
   })
 }
 

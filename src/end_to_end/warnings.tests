@@ -106,6 +106,32 @@ test "the speed warning also follows the reason for having no delay" {
   })
 }
 
+test "a low flight gets a warning, which comes before the one about the rod" {
+  with_tool(() => {
+    expect run_command("c6.eng {usual} --dry-mass 340 --tolerance 2.5") == CommandResult {
+      stdout: """
+        The motor gives 9.04 Ns, and burns out at 1.860 s.
+
+        Drag coefficient             0.7           0.9
+        Apogee                    14.0 m        14.0 m
+          per +0.1 of drag         0.0 m         0.0 m
+        Time to apogee           2.701 s       2.699 s
+          per +0.1 of drag      -0.001 s      -0.001 s
+        Ideal delay              0.841 s       0.839 s
+
+        3 s delay           2.159 s late  2.161 s late  fits
+        5 s delay           4.159 s late  4.161 s late
+        7 s delay           6.159 s late  6.161 s late
+
+        Use the 3 s delay. It fires within 2.161 s of apogee, and the tolerance is 2.5 s.
+        Warning: the flight is so low that the rocket may hit the ground before the charge fires.
+        Warning: the rocket leaves the rod at only 4.6 m/s, so it may not fly straight.
+
+        """,
+    }
+  })
+}
+
 test "a rocket that leaves the rod too slowly gets a warning, and the same delay" {
   with_tool(() => {
     expect run_command("c6.eng {usual} --dry-mass 220") == CommandResult {
