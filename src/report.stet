@@ -8,13 +8,8 @@ import ./plan { Plan, Request }
 // have.
 const drag_step = 0.1
 
-const speed_warning = "Warning: the rocket climbs faster than 270 m/s, where drag rises, so apogee may come lower and sooner than shown.\n"
-
-const low_flight_warning =
-  "Warning: the flight is so low that the rocket may hit the ground before the charge fires.\n"
-
 pub fn write(request: Request, plan: Plan) -> Text {
-  claim result.ends_with("\n{verdict(request, plan)}{rod_warning(request, plan)}")
+  claim result.ends_with("\n{verdict(request, plan)}{warnings(request, plan)}")
   claim warns_of_rod(result) == (plan.flights.rod_speed < request.settings.least_rod_speed)
   claim if plan.advice is :recommend(chosen) {
     result.contains("\nUse the {digits(chosen)} s delay.")
@@ -22,7 +17,7 @@ pub fn write(request: Request, plan: Plan) -> Text {
     if plan.advice is :recommend(chosen) {
       contains_start_of_ending(
         result.bytes,
-        "\n{verdict(request, plan)}{rod_warning(request, plan)}".bytes,
+        "\n{verdict(request, plan)}{warnings(request, plan)}".bytes,
         "\nUse the {digits(chosen)} s delay.".bytes,
       )
     }
@@ -30,19 +25,7 @@ pub fn write(request: Request, plan: Plan) -> Text {
 
   curve = request.rocket.curve
   motor = "The motor gives {curve.impulse.to_fixed(2)} Ns, and burns out at {curve.burnout().to_fixed(3)} s."
-  "{motor}\n\n{comparison(request, plan)}\n{verdict(request, plan)}{rod_warning(request, plan)}"
-}
-
-pub spec fn warns_of_rod(text: [u8]) -> Bool {
-  text.ends_with(" m/s, so it may not fly straight.\n")
-}
-
-fn rod_warning(request: Request, plan: Plan) -> Text {
-  claim result.is_empty() == (plan.flights.rod_speed >= request.settings.least_rod_speed)
-
-  if not plan.flights.leaves_rod_below(request.settings.least_rod_speed) { return "" }
-  speed = plan.flights.rod_speed.to_fixed(1)
-  "Warning: the rocket leaves the rod at only {speed} m/s, so it may not fly straight.\n"
+  "{motor}\n\n{drag_table(request, plan)}\n{verdict(request, plan)}{warnings(request, plan)}"
 }
 
 proof fn contains_start_of_ending(text: [u8], ending: [u8], start: [u8]) {
@@ -52,7 +35,7 @@ proof fn contains_start_of_ending(text: [u8], ending: [u8], start: [u8]) {
 }
 
 // A table with a column for each end of the drag range.
-fn comparison(request: Request, plan: Plan) -> Text {
+fn drag_table(request: Request, plan: Plan) -> Text {
   apogees = [plan.flights.low_drag.apogee, plan.flights.high_drag.apogee]
   coasts = [plan.flights.coasts.low_drag, plan.flights.coasts.high_drag]
   per_step = "  per +{drag_step} of drag"
@@ -121,6 +104,7 @@ fn timing(offered: Span, coast: Time) -> Text {
   }
 }
 
+// The recommendation, or the reason that there's none.
 fn verdict(request: Request, plan: Plan) -> Text {
   claim match plan.advice {
     :recommend(chosen) => result.starts_with("Use the {digits(chosen)} s delay.")
@@ -128,37 +112,8 @@ fn verdict(request: Request, plan: Plan) -> Text {
       result.starts_with("No delay fires within {digits(request.settings.tolerance)} s")
   }
 
-  claim if plan.advice is :recommend(chosen) {
-    result.ends_with(low_flight_warning) == plan.flights.may_land_before(chosen)
-  }
-
-  claim (result.ends_with(speed_warning) or result.ends_with(speed_warning + low_flight_warning))
-    == (plan.flights.low_drag.top_speed > 270.0 or plan.flights.high_drag.top_speed > 270.0)
-
-  claim not warns_of_rod(result)
-
-  var text = conclusion(request, plan)
-  if plan.flights.reaches_drag_rise() { text.add(speed_warning) }
-
-  // The two warnings differ in their last letters.
-  prove not text.ends_with(low_flight_warning) by {
-    prove if plan.flights.reaches_drag_rise() { text[text.size - 3] == 'n' }
-  }
-
-  if plan.advice is :recommend(chosen) and plan.flights.may_land_before(chosen) {
-    text.add(low_flight_warning)
-  }
-
-  prove text[text.size - 3] != 't'
-  text
-}
-
-// The recommendation, or the reason that there's none.
-fn conclusion(request: Request, plan: Plan) -> Text {
-  claim not result.ends_with(speed_warning) and not result.ends_with(low_flight_warning)
-
-  // Nor does it end like the rod warning, whose last letter is a t.
-  claim result.size >= 3 and result[result.size - 3] != 't'
+  // So a report has no warning but those from `warnings`.
+  claim ends_unlike_warnings(result)
 
   tolerance = seconds(request.settings.tolerance)
   match plan.advice {
@@ -169,21 +124,88 @@ fn conclusion(request: Request, plan: Plan) -> Text {
     :none_fits(reason) => {
       miss = seconds(plan.flights.coasts.miss(plan.flights.coasts.closest(request.delays)))
       "No delay fires within {tolerance} of apogee at both ends of the drag range. The best misses by {miss}.\n"
-        + "{explanation(reason, request, plan)}\n"
+        + explanation(reason, request, plan)
     }
   }
 }
 
 fn explanation(reason: Reason, request: Request, plan: Plan) -> Text {
+  claim ends_unlike_warnings(result)
+
   (low_drag, high_drag) = (plan.flights.coasts.low_drag, plan.flights.coasts.high_drag)
   window = plan.flights.coasts.window(request.settings.tolerance)
-  needed = "It takes one from {seconds(window.shortest)} to {seconds(window.longest)}."
+  needed = "It takes one from {seconds(window.shortest)} to {seconds(window.longest)}.\n"
   match reason {
-    :apogee_during_burn => "Apogee can come {seconds(-min(low_drag, high_drag))} before burnout, so even a delay of 0 s is too late."
-    :drag_range_too_wide => "The drag range is too wide: it moves apogee by {seconds((low_drag - high_drag).abs())}, more than twice the tolerance."
+    :apogee_during_burn => "Apogee can come {seconds(-min(low_drag, high_drag))} before burnout, so even a delay of 0 s is too late.\n"
+    :drag_range_too_wide => "The drag range is too wide: it moves apogee by {seconds((low_drag - high_drag).abs())}, more than twice the tolerance.\n"
     :all_too_short => "Every delay is too short. {needed}"
     :all_too_long => "Every delay is too long. {needed}"
     :window_between_delays => "Some delays are too short, and the rest are too long. {needed}"
+  }
+}
+
+const speed_warning = "Warning: the rocket climbs faster than 270 m/s, where drag rises, so apogee may come lower and sooner than shown.\n"
+
+const low_flight_warning =
+  "Warning: the flight is so low that the rocket may hit the ground before the charge fires.\n"
+
+// What follows the speed in the rod warning.
+const rod_warning_end = " m/s, so it may not fly straight.\n"
+
+fn rod_warning(speed: F64) -> Text {
+  "Warning: the rocket leaves the rod at only {speed.to_fixed(1)}{rod_warning_end}"
+}
+
+// Returns a line for each warning that applies.
+fn warnings(request: Request, plan: Plan) -> Text {
+  spec is_fast = plan.flights.low_drag.top_speed > 270.0 or plan.flights.high_drag.top_speed > 270.0
+  spec is_low = plan.advice is :recommend(chosen) and plan.flights.may_land_before(chosen)
+  spec is_slow = plan.flights.rod_speed < request.settings.least_rod_speed
+  claim result.bytes
+    == line_if(is_fast, speed_warning)
+      + line_if(is_low, low_flight_warning)
+      + line_if(is_slow, rod_warning(plan.flights.rod_speed))
+
+  // No other warning can be taken for the rod's.
+  claim if is_slow {
+    warns_of_rod(result)
+  } else {
+    result.is_empty() or ends_unlike(result, rod_warning_end)
+  }
+
+  flights = plan.flights
+  var text = ""
+  if flights.reaches_drag_rise() { text.add(speed_warning) }
+  if plan.advice is :recommend(chosen) and flights.may_land_before(chosen) {
+    text.add(low_flight_warning)
+  }
+
+  if flights.leaves_rod_below(request.settings.least_rod_speed) {
+    text.add(rod_warning(flights.rod_speed))
+  }
+
+  text
+}
+
+spec fn line_if(applies: Bool, line: [u8]) -> [u8] {
+  if applies { line } else { [] }
+}
+
+pub spec fn warns_of_rod(text: [u8]) -> Bool { text.ends_with(rod_warning_end) }
+
+spec fn ends_unlike_warnings(text: [u8]) -> Bool {
+  ends_unlike(text, speed_warning)
+    and ends_unlike(text, low_flight_warning)
+    and ends_unlike(text, rod_warning_end)
+}
+
+// Whether they differ at any place, counting from their ends. That still holds with other text in
+// front, and the prover finds the place itself, so a message can be reworded freely.
+spec fn ends_unlike(text: [u8], ending: [u8]) -> Bool {
+  claim if result { not text.ends_with(ending) }
+
+  any back in 1..=min(text.size, ending.size) {
+    text[text.size - back] != ending[ending.size - back]
   }
 }
 
