@@ -1,29 +1,8 @@
 // Reads a thrust curve from text that has a time and a thrust on each line. A RASP file (.eng), in
 // which motor data is usually published, is such a text with a header.
+import ./mistake { Mistake, Problem }
 import ./noise { is_faint, without_noise }
 import ./thrust { Curve, CurveError, NonNegative, Point }
-
-pub data BadLine { line_number: Int, problem: Problem }
-
-pub table Problem | message: Str {
-  not_a_point     | "expected a time in seconds and a thrust in newtons"
-  negative        | "a time or a thrust can't be negative"
-  out_of_order    | "the time has to be later than the one before it"
-  second_header   | "only one motor can be in the file, with its header first"
-  pasted_point    | "the maker ends in two numbers, but each point needs its own line"
-  cut_short       | "the file may be cut short, because a whole curve ends at zero thrust"
-  starts_late     | "the curve starts late, so count from ignition or add a zero where thrust begins"
-}
-
-pub type BadCurve = line(BadLine) | no_impulse | impulse_overflows
-
-pub fn BadCurve.message(self) -> Text {
-  match self {
-    :line(bad) => "line {bad.line_number}: {bad.problem.message}"
-    :no_impulse => "the curve has no thrust"
-    :impulse_overflows => "the curve's total impulse is too large to work out"
-  }
-}
 
 const byte_order_mark: [u8] = [0xEF, 0xBB, 0xBF]
 
@@ -46,12 +25,10 @@ pub fn parse(contents: [u8]) -> Curve {
 
     if is_header(words) {
       if is_rasp or not readings.points.is_empty() {
-        fail BadCurve.line(BadLine { line_number, problem: :second_header })
+        fail Mistake { line_number, problem: :second_header }
       }
 
-      if has_pasted_point(words) {
-        fail BadCurve.line(BadLine { line_number, problem: :pasted_point })
-      }
+      if has_pasted_point(words) { fail Mistake { line_number, problem: :pasted_point } }
 
       is_rasp = true
     } else {
@@ -71,7 +48,7 @@ pub fn Readings.new() -> Readings { Readings { points: [], line_numbers: [] } }
 pub fn Readings.add(edit self, words: [[u8]], line_number: Int) {
   claim if succeeds { @ends_at_zero() == has_zero_thrust(words) }
 
-  point = parse_point(words) catch problem { fail BadCurve.line(BadLine { line_number, problem }) }
+  point = parse_point(words) catch problem { fail Mistake { line_number, problem } }
   @points.push(point)
   @line_numbers.push(line_number)
 }
@@ -109,23 +86,22 @@ pub fn Readings.curve(self, is_rasp: Bool) -> Curve {
 
   curve = Curve.new(without_noise(@points)) catch e {
     fail match e {
-      :out_of_order(index) =>
-        BadCurve.line(BadLine { line_number: @line_numbers[index], problem: :out_of_order })
-      :no_impulse => BadCurve.no_impulse
-      :impulse_overflows => BadCurve.impulse_overflows
+      :out_of_order(index) => Mistake { line_number: @line_numbers[index], problem: :out_of_order }
+      :no_impulse => Mistake { problem: :no_impulse }
+      :impulse_overflows => Mistake { problem: :impulse_overflows }
     }
   }
 
   proof noise.burnout_is_where_noise_starts(@points, curve)
 
   if @points[0].time > latest_start and @points[0].thrust > 0.0 {
-    fail BadCurve.line(BadLine { line_number: @line_numbers[0], problem: :starts_late })
+    fail Mistake { line_number: @line_numbers[0], problem: :starts_late }
   }
 
   // Readings from a test stand have no header, and may stop while there's still thrust.
   last = @points.size - 1
   if is_rasp and @points[last].thrust > 0.0 {
-    fail BadCurve.line(BadLine { line_number: @line_numbers[last], problem: :cut_short })
+    fail Mistake { line_number: @line_numbers[last], problem: :cut_short }
   }
 
   curve

@@ -1,12 +1,7 @@
-import ./helpers { curve_of }
+import ./helpers { complaint, curve_of }
 import ./motor_file
 
 const header = "C6 18 70 3-5-7 0.0108 0.0231 Example\n"
-
-fn complaint(contents: [u8]) -> Text {
-  _ = parse(contents) catch e { return e.message() }
-  "none"
-}
 
 test "reads plain points, and a RASP file" {
   expected = curve_of([(0.2, 14.0), (1.8, 0.0)])
@@ -22,7 +17,7 @@ test "reads a file that was saved on Windows" {
 test "line ends can be mixed" {
   contents =
     "; A C6\rC6 18 70 3-5-7 0.011 0.023 Example\r\n0.05 2.0\n\r0.20 14.0 ; the peak\r0.30 6.0\r\n"
-  expect complaint(contents).starts_with("line 6: the file may be cut short")
+  expect complaint(parse, contents).starts_with("line 6: the file may be cut short")
 }
 
 table LineEnd | text: Str {
@@ -49,13 +44,14 @@ test "each kind of line end ends a comment, and counts as one line" (lines: List
   }
 
   expect parse("{contents}1e9 0") == curve_of(pairs + [(1e9, 0.0)])
-  expect complaint("{contents}x")
+  expect complaint(parse, "{contents}x")
     == "line {lines.size + 2}: expected a time in seconds and a thrust in newtons"
 }
 
 test "a line that isn't a point is refused, even where a header could be" {
   line = each("0.1", "0.1 x", "0,1 5", "0.1 5 6", "0.1 nan", "0.1 1e999", "1 5 2 5 3 5 4 0")
-  expect complaint("{line}\n9 1\n") == "line 1: expected a time in seconds and a thrust in newtons"
+  expect complaint(parse, "{line}\n9 1\n")
+    == "line 1: expected a time in seconds and a thrust in newtons"
 }
 
 test "a header is skipped, whatever its name, delays and maker are" {
@@ -77,24 +73,25 @@ test "a line that's nearly a header isn't skipped" {
     "C6 18 70 P x 0.0231 Example",
     "C6 18 70 P 0.0108 x Example",
   )
-  expect complaint("{line}\n9 1\n") == "line 1: expected a time in seconds and a thrust in newtons"
+  expect complaint(parse, "{line}\n9 1\n")
+    == "line 1: expected a time in seconds and a thrust in newtons"
 }
 
 test "a header can't follow a point or another header" {
-  expect complaint("{each("1 5\n", header)}{header}2 5")
+  expect complaint(parse, "{each("1 5\n", header)}{header}2 5")
     == "line 2: only one motor can be in the file, with its header first"
 }
 
 test "each other mistake is named" {
-  expect complaint("1 5\n2 -0.1") == "line 2: a time or a thrust can't be negative"
-  expect complaint("-1 5") == "line 1: a time or a thrust can't be negative"
-  expect complaint("{header}1 5\n;\n1 0")
+  expect complaint(parse, "1 5\n2 -0.1") == "line 2: a time or a thrust can't be negative"
+  expect complaint(parse, "-1 5") == "line 1: a time or a thrust can't be negative"
+  expect complaint(parse, "{header}1 5\n;\n1 0")
     == "line 4: the time has to be later than the one before it"
-  expect complaint("{header}1 5\n{header}2 5")
+  expect complaint(parse, "{header}1 5\n{header}2 5")
     == "line 3: only one motor can be in the file, with its header first"
-  expect complaint(header) == "the curve has no thrust"
-  expect complaint("") == "the curve has no thrust"
-  expect complaint("1e200 1e200") == "the curve's total impulse is too large to work out"
+  expect complaint(parse, header) == "the curve has no thrust"
+  expect complaint(parse, "") == "the curve has no thrust"
+  expect complaint(parse, "1e200 1e200") == "the curve's total impulse is too large to work out"
 }
 
 test "points that are written out are read back, apart from noise at the end" (
@@ -126,11 +123,11 @@ test "a RASP file with another mistake is refused for that, even if it's cut sho
     ),
     ("1e200 1e200", "the curve's total impulse is too large to work out"),
   )
-  expect complaint("{header}{points}") == message
+  expect complaint(parse, "{header}{points}") == message
 }
 
 test "the least thrust at the end of a RASP file counts" {
-  expect complaint("{header}0.5 5\n2 1e-300").contains("cut short")
+  expect complaint(parse, "{header}0.5 5\n2 1e-300").contains("cut short")
 }
 
 type Newtons = Int where 0 <= it <= 3
@@ -144,12 +141,12 @@ test "a RASP file is read only as far as a zero, wherever it's cut" (thrusts: Li
       if thrust == 0 {
         expect parse(contents + rest) == curve_of(pairs)
       } else {
-        expect complaint(contents + rest)
+        expect complaint(parse, contents + rest)
           == "line {index + 3}: the file may be cut short, because a whole curve ends at zero thrust"
       }
     }
 
-    expect complaint("{contents}\n{index + 2}")
+    expect complaint(parse, "{contents}\n{index + 2}")
       == "line {index + 4}: expected a time in seconds and a thrust in newtons"
     contents.add("\n")
   }
@@ -159,7 +156,7 @@ test "a damaged file is read or refused, with no panic" (position: u16, new_byte
   var contents = copy "; note\n{header}0.2 14\n0.4 5\n1.8 0\n".bytes
   index = Int(position) % contents.size
   if new_byte is some(byte) { contents[index] = byte } else { contents.truncate(index) }
-  _ = complaint(contents)
+  _ = complaint(parse, contents)
 }
 
 // Thrusts are in hundredths of a newton, and are often near 1% of the peak, which is 14 N.
@@ -224,8 +221,8 @@ test "an offset clock is refused, or adds at most half a second's rise to the fi
   for first_ms in [Int(offset_ms), 500, 501] {
     contents = header + text_of(written, first_ms)
     if first_ms > 500 and written[0] > 0 {
-      expect complaint(contents).starts_with("line 2: the curve starts late")
-      expect motor_file.parse(contents) fails motor_file.BadFile.line(2, _)
+      expect complaint(parse, contents).starts_with("line 2: the curve starts late")
+      expect motor_file.parse(contents) fails Mistake { line_number: some(2), .. }
     } else {
       expect -1e-9 <= parse(contents).impulse - measured <= F64(written[0]) / 400.0 + 1e-9
       expect motor_file.parse(contents)[0].curve == parse(contents)
@@ -234,7 +231,8 @@ test "an offset clock is refused, or adds at most half a second's rise to the fi
 }
 
 test "the least thrust at a first point that's just past 0.5 s counts" {
-  expect complaint("; note\n0.5000001 5e-324\n1 5").starts_with("line 2: the curve starts late")
+  expect complaint(parse, "; note\n0.5000001 5e-324\n1 5")
+    .starts_with("line 2: the curve starts late")
 }
 
 table Maker | text: Str {
@@ -258,8 +256,8 @@ test "a motor that has lost line ends is refused, and never read as another curv
   }
 
   if burn.any(point => point.0) {
-    expect parse(contents) fails BadCurve.line(_)
-    expect motor_file.parse(contents) fails motor_file.BadFile.line(_, _)
+    expect parse(contents) fails Mistake { line_number: some(_), .. }
+    expect motor_file.parse(contents) fails Mistake { line_number: some(_), .. }
   } else {
     whole = parse(text_of(points.map(point => point.1.hundredths())))
     expect parse(contents) == whole and motor_file.parse(contents)[0].curve == whole

@@ -1,4 +1,5 @@
 // Shorthand for the values that several modules' tests need.
+import ./mistake { Mistake }
 import ./motor_file { Motor }
 import ./plan { DragRange, Settings }
 import ./thrust { Curve, Point }
@@ -7,6 +8,12 @@ import ./trial { Setup }
 // Each pair is a time and a thrust.
 pub fn curve_of(pairs: [(F64, F64)]) -> Curve {
   Curve.new(pairs.map(((time, thrust)) => Point { time, thrust }))
+}
+
+// Returns what a reader says is wrong with a file.
+pub fn complaint<T>(parse: fn([u8]) -> T fails Mistake, contents: [u8]) -> Text {
+  _ = parse(contents) catch e { return e.message() }
+  "none"
 }
 
 pub const c6_points = "0.05 2.0\n0.20 14.0\n0.30 6.0\n0.45 4.5\n1.80 4.2\n1.86 0.0"

@@ -1,9 +1,8 @@
 // Reads the motors of a RASP file, with what their headers say about them.
 import printf
-import ./curve_file {
-  BadCurve, Readings, ends_at_zero, has_pasted_point, is_header, lines_of, words_of,
-}
+import ./curve_file { Readings, ends_at_zero, has_pasted_point, is_header, lines_of, words_of }
 import ./delay { Delays, Seconds, Span }
+import ./mistake { Mistake, Problem }
 import ./motion { Positive }
 import ./thrust { Curve }
 
@@ -18,24 +17,6 @@ pub data Header {
 pub type Motor { pub readonly header: Header, pub readonly curve: Curve }
   // The harm to avoid: taking the start of a curve for a whole, smaller motor.
   claim @curve.final_thrust() == 0.0
-
-pub table Problem  | message: Str {
-  no_header        | "expected a motor's header before any points"
-  bad_diameter     | "the motor's diameter has to be above 0"
-  bad_delays       | "the delays have to be seconds or P, joined by -, with at most three decimals"
-  bad_propellant   | "the propellant's mass has to be above 0"
-  heavy_propellant | "the propellant can't be heavier than the loaded motor"
-  pasted_point     | curve_file.Problem.pasted_point.message
-}
-
-pub type BadFile = no_motor | line(line_number: Int, message: Text)
-
-pub fn BadFile.message(self) -> Text {
-  match self {
-    :no_motor => "the file has no motor"
-    :line(line_number, message) => "line {line_number}: {message}"
-  }
-}
 
 pub fn parse(contents: [u8]) -> List<Motor> {
   // The harm to avoid: leaving a motor out of the comparison.
@@ -63,15 +44,15 @@ pub fn parse(contents: [u8]) -> List<Motor> {
 
     if is_header(words) {
       if current is some(draft) { motors.push(draft.finish()) }
-      header = parse_header(words) catch problem { fail BadFile.line(line_number, problem.message) }
+      header = parse_header(words) catch problem { fail Mistake { line_number, problem } }
       current = Draft { header, line_number, readings: Readings() }
     } else {
-      edit draft = current else fail BadFile.line(line_number, Problem.no_header.message)
-      draft.readings.add(words, line_number) catch e { fail blame(e, draft.line_number) }
+      edit draft = current else fail Mistake { line_number, problem: :no_header }
+      draft.readings.add(words, line_number)
     }
   }
 
-  last = current else fail BadFile.no_motor
+  last = current else fail Mistake { problem: :no_motor }
   motors.push(last.finish())
   motors
 }
@@ -90,16 +71,12 @@ spec fn headers_follow_zeros(lines: [[u8]]) -> Bool {
 type Draft { header: Header, line_number: Int, readings: Readings }
 
 fn Draft.finish(self) -> Motor {
-  curve = @readings.curve(is_rasp: true) catch e { fail blame(e, @line_number) }
-  Motor { header: @header, curve }
-}
-
-// A mistake in a curve as a whole is put on its header's line.
-fn blame(mistake: BadCurve, header_line: Int) -> BadFile {
-  match mistake {
-    :line(bad) => :line(bad.line_number, bad.problem.message)
-    :no_impulse | :impulse_overflows => :line(header_line, mistake.message())
+  // A file can have several curves, so a mistake in one as a whole is put on its header's line.
+  curve = @readings.curve(is_rasp: true) catch e {
+    fail Mistake { ..e, line_number: e.line_number else @line_number }
   }
+
+  Motor { header: @header, curve }
 }
 
 fn parse_header(words: [[u8]]) -> Header {

@@ -1,12 +1,7 @@
-import ./helpers { curve_of }
+import ./helpers { complaint, curve_of }
 
 const c6 = "C6 18 70 3-5-7 0.011 0.023 Example\n"
 const points = "0.2 14\n1.8 0\n"
-
-fn complaint(contents: [u8]) -> Text {
-  _ = parse(contents) catch e { return e.message() }
-  "none"
-}
 
 fn header_of(line: [u8]) -> Header { parse(concat([line, "\n", points]))[0].header }
 
@@ -42,7 +37,7 @@ test "P, or a number from 100 up, is no delay" {
 
 test "unreadable delays are refused" {
   delays = each("3,5", "3-5-", "-5", "3--5", "-", "S", "p", "5P", "5.0004", "nan", "inf", "1e999")
-  expect complaint("{c6}{points}C6 18 70 {delays} 0.011 0.023 Example\n{points}")
+  expect complaint(parse, "{c6}{points}C6 18 70 {delays} 0.011 0.023 Example\n{points}")
     == "line 4: the delays have to be seconds or P, joined by -, with at most three decimals"
 }
 
@@ -55,12 +50,12 @@ test "a header with an impossible number is refused" {
     ("18 70 5 0.0231 0.023", "the propellant can't be heavier than the loaded motor"),
     ("18 70 5 0.011 0", "the propellant can't be heavier than the loaded motor"),
   )
-  expect complaint("; note\nC6 {numbers} Example\n{points}") == "line 2: {message}"
+  expect complaint(parse, "; note\nC6 {numbers} Example\n{points}") == "line 2: {message}"
 }
 
 test "a maker that ends in two numbers is refused, wherever its header comes" {
   maker = each("0.05 2", "Team 7 8", "Example -1 1e3 ; a comment")
-  expect complaint("{c6}{points}C6 18 70 5 0.011 0.023 {maker}\n{points}")
+  expect complaint(parse, "{c6}{points}C6 18 70 5 0.011 0.023 {maker}\n{points}")
     == "line 4: the maker ends in two numbers, but each point needs its own line"
 }
 
@@ -69,8 +64,8 @@ test "a motor may be all propellant, and its length isn't used" {
 }
 
 test "a file needs a motor, with its header before any points" {
-  expect complaint(each("", "; nothing\n\n")) == "the file has no motor"
-  expect complaint("; note\n{points}{each("", c6 + points)}")
+  expect complaint(parse, each("", "; nothing\n\n")) == "the file has no motor"
+  expect complaint(parse, "; note\n{points}{each("", c6 + points)}")
     == "line 2: expected a motor's header before any points"
 }
 
@@ -91,12 +86,12 @@ test "every curve is checked, wherever it comes in the file" {
     ("1e200 1e200\n1e201 0\n", 1, "the curve's total impulse is too large to work out"),
   )
   good = c6 + points
-  expect complaint("{good.repeat(before)}{c6}{bad}{good.repeat(after)}")
+  expect complaint(parse, "{good.repeat(before)}{c6}{bad}{good.repeat(after)}")
     == "line {3 * before + line}: {message}"
 }
 
 test "the first motor with a mistake is named" {
-  expect complaint("{c6}0.2 14\nC6 0 70 5 0.011 0.023 Example\n{points}")
+  expect complaint(parse, "{c6}0.2 14\nC6 0 70 5 0.011 0.023 Example\n{points}")
     .starts_with("line 2: the file may be cut short")
 }
 
@@ -125,5 +120,5 @@ test "a damaged file is read or refused, with no panic" (position: u16, new_byte
   var contents = copy "; note\n{c6}{points}{c6}{points}".bytes
   index = Int(position) % contents.size
   if new_byte is some(byte) { contents[index] = byte } else { contents.truncate(index) }
-  _ = complaint(contents)
+  _ = complaint(parse, contents)
 }
