@@ -10,7 +10,7 @@ test "reads plain points, and a RASP file" {
 }
 
 test "reads a file that was saved on Windows" {
-  contents = concat([byte_order_mark, "; 20", [0xB0], "C\r\n0.2 14\r\n1.8 0\r\n"])
+  contents = concat([[0xEF, 0xBB, 0xBF], "; 20", [0xB0], "C\r\n0.2 14\r\n1.8 0\r\n"])
   expect parse(contents) == curve_of([(0.2, 14.0), (1.8, 0.0)])
 }
 

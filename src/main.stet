@@ -13,6 +13,7 @@ import ./delay
 import ./motion { Rocket }
 import ./motor_file { Motor }
 import ./plan { Request }
+import ./rasp
 import ./report
 import ./trial { Setup }
 
@@ -50,9 +51,8 @@ fn read_request(options: Options) -> Request {
   // A RASP file only leads to a request, and so to a report, if its curve ends at zero thrust.
   claim if succeeds {
     any io.Reader.read_all(_, _) returned bytes {
-      if curve_file.has_header(bytes) {
-        result.rocket.curve.final_thrust() == 0.0
-          and curve_file.ends_at_zero(curve_file.lines_of(bytes))
+      if rasp.has_header(bytes) {
+        result.rocket.curve.final_thrust() == 0.0 and rasp.ends_at_zero(rasp.lines_of(bytes))
       }
     }
   }

@@ -1,9 +1,10 @@
 // Reads the motors of a RASP file, with what their headers say about them.
 import printf
-import ./curve_file { Readings, ends_at_zero, has_pasted_point, is_header, lines_of, words_of }
 import ./delay { Delays, Seconds, Span }
 import ./mistake { Mistake, Problem }
 import ./motion { Positive }
+import ./rasp { ends_at_zero, has_pasted_point, is_header, lines_of, words_of }
+import ./readings { Readings }
 import ./thrust { Curve }
 
 pub data Header {

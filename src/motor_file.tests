@@ -1,3 +1,4 @@
+import ./curve_file
 import ./helpers { complaint, curve_of }
 
 const c6 = "C6 18 70 3-5-7 0.011 0.023 Example\n"
