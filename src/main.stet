@@ -51,9 +51,7 @@ fn read_request(options: Options) -> Request {
   // A RASP file only leads to a request, and so to a report, if its curve ends at zero thrust.
   claim if succeeds {
     any io.Reader.read_all(_, _) returned bytes {
-      if rasp.has_header(bytes) {
-        result.rocket.curve.final_thrust() == 0.0 and rasp.ends_at_zero(rasp.lines_of(bytes))
-      }
+      if rasp.has_header(bytes) { curve_file.is_whole(bytes, result.rocket.curve) }
     }
   }
 

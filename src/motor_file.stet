@@ -3,7 +3,7 @@ import printf
 import ./delay { Delays, Seconds, Span }
 import ./mistake { Mistake, Problem }
 import ./motion { Positive }
-import ./rasp { ends_at_zero, has_pasted_point, is_header, lines_of, words_of }
+import ./rasp { ends_in_written_zero, has_pasted_point, is_header, lines_of, words_of }
 import ./readings { Readings }
 import ./thrust { Curve }
 
@@ -23,17 +23,18 @@ pub fn parse(contents: [u8]) -> List<Motor> {
   // The harm to avoid: leaving a motor out of the comparison.
   claim if succeeds { result.size == header_count(lines_of(contents)) }
 
-  // A faint last point isn't in the motor's curve, so this goes by what's written.
+  // Each curve ends at zero as it's written, and Motor claims that it does as it's flown.
+  // `curve_file.is_whole` says why it takes both.
   claim if succeeds {
-    ends_at_zero(lines_of(contents)) and headers_follow_zeros(lines_of(contents))
+    ends_in_written_zero(lines_of(contents)) and headers_follow_zeros(lines_of(contents))
   }
 
   var motors = List<Motor>(), current: Draft? = none
   lines = lines_of(contents)
   for index, line in lines {
     invariant motors.size + (if current is none { 0 } else { 1 }) == header_count(lines[..index])
-    invariant if current is some(draft) and draft.readings.ends_at_zero() {
-      ends_at_zero(lines[..index])
+    invariant if current is some(draft) and draft.readings.ends_in_written_zero() {
+      ends_in_written_zero(lines[..index])
     }
 
     invariant if current is none { motors.is_empty() }
@@ -65,7 +66,7 @@ spec fn headers_follow_zeros(lines: [[u8]]) -> Bool {
   last = lines.last() else return true
   before = lines[..lines.size - 1]
   headers_follow_zeros(before)
-    and if is_header(words_of(last)) and header_count(before) > 0 { ends_at_zero(before) }
+    and if is_header(words_of(last)) and header_count(before) > 0 { ends_in_written_zero(before) }
 }
 
 // A motor whose points are still being read. The line is its header's.

@@ -46,10 +46,14 @@ pub spec fn has_header(contents: [u8]) -> Bool {
 }
 
 // Whether the last of these lines that isn't empty is a point whose thrust is written as zero.
-pub spec fn ends_at_zero(lines: [[u8]]) -> Bool {
+pub spec fn ends_in_written_zero(lines: [[u8]]) -> Bool {
   last = lines.last() else return false
   words = words_of(last)
-  if words.is_empty() { ends_at_zero(lines[..lines.size - 1]) } else { has_zero_thrust(words) }
+  if words.is_empty() {
+    ends_in_written_zero(lines[..lines.size - 1])
+  } else {
+    has_zero_thrust(words)
+  }
 }
 
 pub spec fn has_zero_thrust(words: [[u8]]) -> Bool {

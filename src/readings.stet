@@ -11,7 +11,7 @@ pub type Readings { pub readonly points: List<Point>, line_numbers: List<Int> }
 pub fn Readings.new() -> Readings { Readings { points: [], line_numbers: [] } }
 
 pub fn Readings.add(edit self, words: [[u8]], line_number: Int) {
-  claim if succeeds { @ends_at_zero() == has_zero_thrust(words) }
+  claim if succeeds { @ends_in_written_zero() == has_zero_thrust(words) }
 
   point = parse_point(words) catch problem { fail Mistake { line_number, problem } }
   @points.push(point)
@@ -22,7 +22,7 @@ pub fn Readings.add(edit self, words: [[u8]], line_number: Int) {
 const latest_start = 0.5  // s
 
 pub fn Readings.curve(self, is_rasp: Bool) -> Curve {
-  claim if succeeds and is_rasp { result.final_thrust() == 0.0 and @ends_at_zero() }
+  claim if succeeds and is_rasp { result.final_thrust() == 0.0 and @ends_in_written_zero() }
   claim if succeeds { identical(result, Curve.new(without_noise(@points))) }
 
   // The harm to avoid: counting a delay from the end of noise, or from before the end of the burn.
@@ -72,7 +72,8 @@ pub fn Readings.curve(self, is_rasp: Bool) -> Curve {
   curve
 }
 
-pub spec fn Readings.ends_at_zero(self) -> Bool {
+// These points still have their noise, so the last one is as it was written.
+pub spec fn Readings.ends_in_written_zero(self) -> Bool {
   @points.last() is some(last) and last.thrust == 0.0
 }
 

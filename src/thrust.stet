@@ -175,5 +175,6 @@ pub spec fn from_ignition(points: [Point]) -> [Point] {
 // In seconds since ignition. An ejection delay counts from here.
 pub fn Curve.burnout(self) -> NonNegative { @segments[@segments.size - 1].end.time }
 
-// The thrust at burnout, which is that of the last point.
+// The thrust at burnout, as it's flown. That's after any noise has been taken as zero, so it may
+// not be the thrust that a file ends with.
 pub spec fn Curve.final_thrust(self) -> F64 { @segments[@segments.size - 1].end.thrust }
