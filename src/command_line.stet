@@ -19,7 +19,7 @@ pub data Arguments {
   tolerance: Span = 1,  // how far from apogee the charge may fire
   early: Bool,  // pick the longest delay that fits and isn't late, if there is one, not the closest
   rod: Positive?,  // the launch rod's length (1 by default)
-  rod_speed: Positive?,  // the least safe speed off the rod, in m/s (15 by default)
+  least_rod_speed: Positive?,  // the least safe speed off the rod, in m/s (15 by default)
   dry_mass: Positive?,  // to plan: all that's left at burnout, including the motor's casing
   propellant: Positive?,  // to plan: the mass that burns
   delays: List<DelayList>,  // to plan: the delays that the motor can have, such as 3,5,7
@@ -36,7 +36,7 @@ pub Arguments is cli.Cli {
   tolerance as "--tolerance SECONDS",
   early as "--early",
   rod as "--rod METERS",
-  rod_speed as "--rod-speed SPEED",
+  least_rod_speed as "--rod-speed SPEED",
   dry_mass as "--dry-mass GRAMS",
   propellant as "--propellant GRAMS",
   delays as "--delays SECONDS",
@@ -120,8 +120,8 @@ fn Arguments.compare_form(self, empty_mass: Positive) -> Form {
   :compare(@files, Setup { empty_mass, diameter, mount, ceiling: @ceiling, settings })
 }
 
-const usual_rod: Positive = 1.0         // m
-const usual_rod_speed: Positive = 15.0  // m/s
+const usual_rod: Positive = 1.0               // m
+const usual_least_rod_speed: Positive = 15.0  // m/s
 
 fn Arguments.settings(self) -> Settings {
   (low, high) = @drag else fail refusal("--drag is needed")
@@ -132,7 +132,7 @@ fn Arguments.settings(self) -> Settings {
     tolerance: @tolerance,
     aim: if @early { :early } else { :closest },
     rod: @rod else usual_rod,
-    least_rod_speed: @rod_speed else usual_rod_speed,
+    least_rod_speed: @least_rod_speed else usual_least_rod_speed,
   }
 }
 
@@ -142,7 +142,7 @@ spec fn Arguments.asks_for(self, settings: Settings) -> Bool {
     and @tolerance == settings.tolerance
     and @early == (settings.aim == :early)
     and settings.rod == (@rod else 1.0)
-    and settings.least_rod_speed == (@rod_speed else 15.0)
+    and settings.least_rod_speed == (@least_rod_speed else 15.0)
 }
 
 fn refusal(message: LogLine) -> cli.Error { cli.invalid("apogee", message) }

@@ -25,7 +25,7 @@ pub proof fn forms_agree_on_rod(setup: Setup, motor: Motor, request: Request) {
 
   claim if trial.run(setup, motor).values is some(values) {
     plan.make(request) returns planned
-      and planned.flights.rod_speed == values.rod_speed
+      and planned.flights.slower_rod_speed == values.slower_rod_speed
       and report.warns_of_rod(report.write(request, planned))
         == (trial.run(setup, motor).note is :too_slow)
   }
@@ -59,7 +59,7 @@ fn cells(values: Values) -> List<Text> {
   [
     "{values.smaller_apogee.to_fixed(1)} to {values.larger_apogee.to_fixed(1)} m",
     "{min(low_drag, high_drag)} to {max(low_drag, high_drag)} s",
-    "{values.rod_speed.to_fixed(1)} m/s",
+    "{values.slower_rod_speed.to_fixed(1)} m/s",
     if values.delay is some(chosen) { "{report.digits(chosen)} s" } else { "-" },
   ]
 }

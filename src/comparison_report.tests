@@ -29,6 +29,11 @@ test "a motor with no flight has no values" {
 test "the smaller ideal delay comes first, whichever end it's from" {
   (low_drag, high_drag) = each((delay.Time(-0.5), delay.Time(2)), (delay.Time(2), delay.Time(-0.5)))
   coasts = Coasts { low_drag, high_drag }
-  expect cells(Values { smaller_apogee: 1.0, larger_apogee: 2.0, coasts, rod_speed: 0.0, delay: 0 })
-    == ["1.0 to 2.0 m", "-0.500 to 2.000 s", "0.0 m/s", "0 s"]
+  expect cells(Values {
+    smaller_apogee: 1.0,
+    larger_apogee: 2.0,
+    coasts,
+    slower_rod_speed: 0.0,
+    delay: 0,
+  }) == ["1.0 to 2.0 m", "-0.500 to 2.000 s", "0.0 m/s", "0 s"]
 }

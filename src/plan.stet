@@ -18,9 +18,13 @@ pub data Settings {
 
 pub data Request { rocket: Rocket, delays: Delays, settings: Settings }
 
-// The flights at the two ends of the drag range. The speed off the rod is the slower one's, as it's
-// printed.
-pub data Flights { low_drag: Ascent, high_drag: Ascent, coasts: Coasts, rod_speed: NonNegative }
+// The flights at the two ends of the drag range.
+pub data Flights {
+  low_drag: Ascent,
+  high_drag: Ascent,
+  coasts: Coasts,
+  slower_rod_speed: NonNegative,  // rounded as it's printed
+}
 
 pub data Plan { flights: Flights, advice: Advice }
 
@@ -37,7 +41,7 @@ pub fn fly_both(rocket: Rocket, drag: DragRange, rod: Positive) -> Flights {
   }
 
   claim if succeeds {
-    result.rod_speed
+    result.slower_rod_speed
       == min(as_printed(result.low_drag.rod_speed), as_printed(result.high_drag.rod_speed))
   }
 
@@ -58,8 +62,8 @@ pub fn fly_both(rocket: Rocket, drag: DragRange, rod: Positive) -> Flights {
     high_drag: coast(rocket, high_drag.apogee),
   }
 
-  rod_speed = min(as_printed(low_drag.rod_speed), as_printed(high_drag.rod_speed))
-  Flights { low_drag, high_drag, coasts, rod_speed }
+  slower_rod_speed = min(as_printed(low_drag.rod_speed), as_printed(high_drag.rod_speed))
+  Flights { low_drag, high_drag, coasts, slower_rod_speed }
 }
 
 pub fn make(request: Request) -> Plan {
@@ -111,7 +115,9 @@ pub fn Flights.reaches_drag_rise(self) -> Bool {
   @low_drag.top_speed > drag_rise_speed or @high_drag.top_speed > drag_rise_speed
 }
 
-pub fn Flights.leaves_rod_below(self, least_speed: Positive) -> Bool { @rod_speed < least_speed }
+pub fn Flights.leaves_rod_below(self, least_speed: Positive) -> Bool {
+  @slower_rod_speed < least_speed
+}
 
 // A low flight can be over within the tolerance. This ignores drag, which only slows the fall, so
 // it errs toward a warning.

@@ -10,7 +10,7 @@ const drag_step = 0.1
 
 pub fn write(request: Request, plan: Plan) -> Text {
   claim result.ends_with("\n{verdict(request, plan)}{warnings(request, plan)}")
-  claim warns_of_rod(result) == (plan.flights.rod_speed < request.settings.least_rod_speed)
+  claim warns_of_rod(result) == (plan.flights.slower_rod_speed < request.settings.least_rod_speed)
   claim if plan.advice is :recommend(chosen) {
     result.contains("\nUse the {digits(chosen)} s delay.")
   } by {
@@ -160,11 +160,11 @@ fn rod_warning(speed: F64) -> Text {
 fn warnings(request: Request, plan: Plan) -> Text {
   spec is_fast = plan.flights.low_drag.top_speed > 270.0 or plan.flights.high_drag.top_speed > 270.0
   spec is_low = plan.advice is :recommend(chosen) and plan.flights.may_land_before(chosen)
-  spec is_slow = plan.flights.rod_speed < request.settings.least_rod_speed
+  spec is_slow = plan.flights.slower_rod_speed < request.settings.least_rod_speed
   claim result.bytes
     == line_if(is_fast, speed_warning)
       + line_if(is_low, low_flight_warning)
-      + line_if(is_slow, rod_warning(plan.flights.rod_speed))
+      + line_if(is_slow, rod_warning(plan.flights.slower_rod_speed))
 
   // No other warning can be taken for the rod's.
   claim if is_slow {
@@ -181,7 +181,7 @@ fn warnings(request: Request, plan: Plan) -> Text {
   }
 
   if flights.leaves_rod_below(request.settings.least_rod_speed) {
-    text.add(rod_warning(flights.rod_speed))
+    text.add(rod_warning(flights.slower_rod_speed))
   }
 
   text

@@ -36,7 +36,7 @@ fn report_on(
           rod_speed,
         },
         coasts,
-        rod_speed,
+        slower_rod_speed: rod_speed,
       },
       advice: delay.choose(delays, coasts, tolerance, aim),
     },

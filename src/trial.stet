@@ -23,7 +23,7 @@ pub data Values {
   smaller_apogee: NonNegative,
   larger_apogee: NonNegative,
   coasts: Coasts,
-  rod_speed: NonNegative,
+  slower_rod_speed: NonNegative,
   delay: Span?,
 }
 
@@ -74,8 +74,8 @@ pub fn run(setup: Setup, motor: Motor) -> Trial {
       and values.smaller_apogee == min(low, high)
       and values.larger_apogee == max(low, high)
       and values.coasts == flights.coasts
-      and values.rod_speed == flights.rod_speed
-      and (result.note is :too_slow) == (flights.rod_speed < setup.settings.least_rod_speed)
+      and values.slower_rod_speed == flights.slower_rod_speed
+      and (result.note is :too_slow) == (flights.slower_rod_speed < setup.settings.least_rod_speed)
   }
 
   // Even a motor that doesn't suit has the delay that the flyer's aim picks from its own.
@@ -144,7 +144,7 @@ fn fly_motor(setup: Setup, motor: Motor) -> Trial {
     smaller_apogee: min(low, high),
     larger_apogee: max(low, high),
     coasts: flights.coasts,
-    rod_speed: flights.rod_speed,
+    slower_rod_speed: flights.slower_rod_speed,
     delay: if advice is some(:recommend(chosen)) { chosen } else { none },
   }
 

@@ -13,7 +13,7 @@ test "a motor that suits has the plan that it would get by itself" {
     smaller_apogee: 258.6,
     larger_apogee: 289.2,
     coasts: Coasts { low_drag: 5.717, high_drag: 5.231 },
-    rod_speed: 16.2,
+    slower_rod_speed: 16.2,
     delay: 5,
   }
 
@@ -66,7 +66,7 @@ test "a motor whose masses overflow can't be worked out" {
 
 fn speed_off(rod: Positive, low: NonNegative, high: NonNegative) -> F64 {
   settings = Settings { ..usual_settings, drag: DragRange { low, high }, rod }
-  values_of(Setup { ..usual_setup, settings }, c6()).rod_speed
+  values_of(Setup { ..usual_setup, settings }, c6()).slower_rod_speed
 }
 
 test "the speed off the rod is the slower end's, and is 0 if either end never gets there" {
