@@ -1,19 +1,11 @@
 // Tries each motor, and chooses the one to fly.
 import ./motor_file { Motor }
-import ./plan { Plan, Request }
-import ./thrust { NonNegative }
-import ./trial { Setup, Trial }
+import ./trial { Setup, Suitable, Trial }
 
 pub data Comparison { trials: List<Trial>, choice: Choice? }
 
 // The motor to fly. The index is its place among the trials.
-pub data Choice {
-  index: Size,
-  title: Text,
-  smaller_apogee: NonNegative,
-  request: Request,
-  plan: Plan,
-}
+pub data Choice { index: Size, title: Text, suitable: Suitable }
 
 pub fn make(setup: Setup, motors: [Motor]) -> Comparison {
   claim terminates
@@ -33,7 +25,7 @@ pub fn make(setup: Setup, motors: [Motor]) -> Comparison {
 
   // The harm to avoid: a delay that's worked out for a thinner rocket than the motor makes it.
   claim if result.choice is some(choice) {
-    motors[choice.index].header.diameter <= choice.request.rocket.diameter
+    motors[choice.index].header.diameter <= choice.suitable.request.rocket.diameter
   }
 
   trials = motors.map(motor => trial.run(setup, motor))
@@ -44,22 +36,21 @@ pub fn make(setup: Setup, motors: [Motor]) -> Comparison {
 // Of the motors that suit, the choice is the one whose smaller apogee is highest, or the first of
 // those.
 spec fn is_best(choice: Choice, trials: [Trial]) -> Bool {
+  apogee = choice.suitable.values.smaller_apogee
   choice.index < trials.size
     and choice.title == trials[choice.index].title
-    and trials[choice.index].note is :suits(request, planned)
-    and identical(choice.request, request)
-    and identical(choice.plan, planned)
-    and trials[choice.index].values?.smaller_apogee == choice.smaller_apogee
-    and every index, other in trials {
-      if other.note is :suits(_, _) and other.values is some(values) {
-        values.smaller_apogee < choice.smaller_apogee
-          or (values.smaller_apogee == choice.smaller_apogee and index >= choice.index)
+    and trials[choice.index].finding is :suits(suitable)
+    and identical(choice.suitable, suitable)
+    and every index, tried in trials {
+      if tried.finding is :suits(other) {
+        other.values.smaller_apogee < apogee
+          or (other.values.smaller_apogee == apogee and index >= choice.index)
       }
     }
 }
 
 spec fn none_suits(trials: [Trial]) -> Bool {
-  every tried in trials { tried.note is not :suits(_, _) or tried.values is none }
+  every tried in trials { tried.finding is not :suits(_) }
 }
 
 fn choose(trials: [Trial]) -> Choice? {
@@ -67,16 +58,10 @@ fn choose(trials: [Trial]) -> Choice? {
 
   var best: Choice? = none
   for index, tried in trials {
-    :suits(request, plan) = tried.note else continue
-    values = tried.values else continue
-    if best is some(leader) and leader.smaller_apogee >= values.smaller_apogee { continue }
-    best = Choice {
-      index,
-      title: tried.title,
-      smaller_apogee: values.smaller_apogee,
-      request,
-      plan,
-    }
+    :suits(suitable) = tried.finding else continue
+    apogee = suitable.values.smaller_apogee
+    if best is some(leader) and leader.suitable.values.smaller_apogee >= apogee { continue }
+    best = Choice { index, title: tried.title, suitable }
   }
 
   best

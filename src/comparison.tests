@@ -25,8 +25,8 @@ test "it's the smaller apogee that counts" {
   setup.settings.tolerance = 9
   fast = motor_of("Fast 18 70 5 0.011 0.023 Example", "0.01 52\n0.18 52\n0.19 0")
   result = make(setup, [fast, c6("Slow", "0.023")])
-  [some(first), some(second)] = result.trials.map(tried => tried.values) else panic("both fly")
-  expect result.trials[0].note is :suits(_, _) and first.larger_apogee > second.larger_apogee
+  [some(first), some(second)] = result.trials.map(tried => tried.values()) else panic("both fly")
+  expect result.trials[0].finding is :suits(_) and first.larger_apogee > second.larger_apogee
   expect result.choice?.index == 1
 }
 

@@ -4,12 +4,13 @@ import ./comparison { Comparison }
 import ./motor_file { Motor }
 import ./plan { Request }
 import ./report
-import ./trial { Note, Setup, Trial, Values }
+import ./trial { Finding, Setup, Trial, Values }
 
 pub fn write(compared: Comparison) -> Text {
   claim match compared.choice {
-    some(choice) =>
-      result.ends_with("\nFly the {choice.title}.\n{report.write(choice.request, choice.plan)}")
+    some(choice) => result.ends_with(
+      "\nFly the {choice.title}.\n{report.write(choice.suitable.request, choice.suitable.plan())}"
+    )
     none => result.ends_with("\nNo motor suits this rocket.\n")
   }
 
@@ -23,23 +24,23 @@ pub proof fn forms_agree_on_rod(setup: Setup, motor: Motor, request: Request) {
   require identical(request.settings.rod, setup.settings.rod)
   require request.settings.least_rod_speed == setup.settings.least_rod_speed
 
-  claim if trial.run(setup, motor).values is some(values) {
+  claim if trial.run(setup, motor).values() is some(values) {
     plan.make(request) returns planned
-      and planned.flights.slower_rod_speed == values.slower_rod_speed
+      and planned.flights.slower_rod_speed == values.flights.slower_rod_speed
       and report.warns_of_rod(report.write(request, planned))
-        == (trial.run(setup, motor).note is :too_slow)
+        == (trial.run(setup, motor).finding is :out_of_limits(:too_slow, _, _))
   }
 }
 
 pub proof fn choice_has_no_rod_warning(setup: Setup, motors: [Motor]) {
   claim if comparison.make(setup, motors).choice is some(choice) {
-    not report.warns_of_rod(report.write(choice.request, choice.plan))
+    not report.warns_of_rod(report.write(choice.suitable.request, choice.suitable.plan()))
   }
 }
 
 fn verdict(compared: Comparison) -> Text {
   choice = compared.choice else return "No motor suits this rocket.\n"
-  "Fly the {choice.title}.\n{report.write(choice.request, choice.plan)}"
+  "Fly the {choice.title}.\n{report.write(choice.suitable.request, choice.suitable.plan())}"
 }
 
 fn motor_table(compared: Comparison) -> Text {
@@ -49,29 +50,28 @@ fn motor_table(compared: Comparison) -> Text {
 }
 
 fn row(tried: Trial, is_best: Bool) -> List<Text> {
-  values = if tried.values is some(known) { cells(known) } else { List.filled(4, Text("-")) }
-  note = if is_best { "best" } else { wording(tried.note) }
-  [tried.title] + values + [note]
+  values = if tried.values() is some(known) { cells(known) } else { List.filled(3, Text("-")) }
+  chosen = if tried.delay() is some(seconds) { "{report.digits(seconds)} s" } else { "-" }
+  [tried.title] + values + [chosen, if is_best { "best" } else { note(tried.finding) }]
 }
 
 fn cells(values: Values) -> List<Text> {
-  (low_drag, high_drag) = (values.coasts.low_drag, values.coasts.high_drag)
+  (low_drag, high_drag) = (values.flights.coasts.low_drag, values.flights.coasts.high_drag)
   [
     "{values.smaller_apogee.to_fixed(1)} to {values.larger_apogee.to_fixed(1)} m",
     "{min(low_drag, high_drag)} to {max(low_drag, high_drag)} s",
-    "{values.slower_rod_speed.to_fixed(1)} m/s",
-    if values.delay is some(chosen) { "{report.digits(chosen)} s" } else { "-" },
+    "{values.flights.slower_rod_speed.to_fixed(1)} m/s",
   ]
 }
 
-table wording(note: Note) -> Str {
-  :too_wide      => "too wide"
-  :stays_on_pad  => "stays on the pad"
-  :intractable   => "can't be worked out"
-  :too_slow      => "too slow off the rod"
-  :too_fast      => "too fast to predict"
-  :above_ceiling => "above the ceiling"
-  :plugged       => "plugged"
-  :no_delay_fits => "no delay fits"
-  :suits(_, _)   => "suits"
+table note(finding: Finding) -> Str {
+  :too_wide                            => "too wide"
+  :no_flight(:stays_on_pad)            => "stays on the pad"
+  :no_flight(:intractable)             => "can't be worked out"
+  :out_of_limits(:too_slow, _, _)      => "too slow off the rod"
+  :out_of_limits(:too_fast, _, _)      => "too fast to predict"
+  :out_of_limits(:above_ceiling, _, _) => "above the ceiling"
+  :plugged(_)                          => "plugged"
+  :no_delay_fits(_)                    => "no delay fits"
+  :suits(_)                            => "suits"
 }

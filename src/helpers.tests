@@ -1,7 +1,10 @@
 // Shorthand for the values that several modules' tests need.
+import ./delay { Coasts }
+import ./flight { Apogee, Ascent }
 import ./mistake { Mistake }
+import ./motion { Tracked }
 import ./motor_file { Motor }
-import ./plan { DragRange, Settings }
+import ./plan { DragRange, Flights, Settings }
 import ./thrust { Curve, Point }
 import ./trial { Setup }
 
@@ -37,4 +40,28 @@ pub const usual_setup = Setup {
   mount: 25.0,
   ceiling: none,
   settings: usual_settings,
+}
+
+// Flights to 250 m and 210 m, on a motor that burns out at 2 s.
+pub fn made_up_flights(coasts: Coasts, top_speeds: (F64, F64), rod_speed: F64) -> Flights {
+  Flights {
+    low_drag: Ascent {
+      apogee: Apogee {
+        altitude: Tracked { v: 250.0, d: [-150.0] },
+        time: Tracked { v: 2.0 + F64(coasts.low_drag), d: [-3.0] },
+      },
+      top_speed: top_speeds.0,
+      rod_speed,
+    },
+    high_drag: Ascent {
+      apogee: Apogee {
+        altitude: Tracked { v: 210.0, d: [-110.0] },
+        time: Tracked { v: 2.0 + F64(coasts.high_drag), d: [-2.0] },
+      },
+      top_speed: top_speeds.1,
+      rod_speed,
+    },
+    coasts,
+    slower_rod_speed: rod_speed,
+  }
 }

@@ -1,5 +1,4 @@
-import ./flight { Apogee, Ascent }
-import ./helpers { curve_of, usual_settings }
+import ./helpers { curve_of, made_up_flights, usual_settings }
 import ./motion { Rocket, Tracked }
 import ./plan { DragRange, Settings }
 
@@ -15,32 +14,9 @@ fn report_on(
   curve = curve_of([(0.5, 10.0), (2.0, 0.0)])
   rocket = Rocket { dry_mass: 80.0, diameter: 25.0, propellant: 11.0, curve }
   settings = Settings { ..usual_settings, drag: DragRange { low: 0.6, high: 0.9 }, tolerance, aim }
-  write(
-    Request { rocket, delays, settings },
-    Plan {
-      flights: plan.Flights {
-        low_drag: Ascent {
-          apogee: Apogee {
-            altitude: Tracked { v: 250.0, d: [-150.0] },
-            time: Tracked { v: 2.0 + F64(coasts.low_drag), d: [-3.0] },
-          },
-          top_speed: top_speeds.0,
-          rod_speed,
-        },
-        high_drag: Ascent {
-          apogee: Apogee {
-            altitude: Tracked { v: 210.0, d: [-110.0] },
-            time: Tracked { v: 2.0 + F64(coasts.high_drag), d: [-2.0] },
-          },
-          top_speed: top_speeds.1,
-          rod_speed,
-        },
-        coasts,
-        slower_rod_speed: rod_speed,
-      },
-      advice: delay.choose(delays, coasts, tolerance, aim),
-    },
-  )
+  flights = made_up_flights(coasts, top_speeds, rod_speed)
+  advice = delay.choose(delays, coasts, tolerance, aim)
+  write(Request { rocket, delays, settings }, Plan { flights, advice })
 }
 
 const usual = Coasts { low_drag: 5.4, high_drag: 4.6 }

@@ -1,5 +1,5 @@
 // Tries one motor in a rocket, and says whether it suits.
-import ./delay { Advice, Aim, Coasts, Span, fits }
+import ./delay { Aim, Coasts, Span, fits }
 import ./flight { Ascent, FlightError }
 import ./motion { Positive, Rocket }
 import ./motor_file { Motor }
@@ -15,28 +15,43 @@ pub data Setup {
   settings: Settings,
 } where mount <= diameter
 
-// A motor that wasn't flown, or whose flight has no apogee, has no values.
-pub data Trial { title: Text, values: Values?, note: Note }
+pub data Trial { title: Text, finding: Finding }
 
-// The apogees and the speed are rounded as they're printed.
-pub data Values {
-  smaller_apogee: NonNegative,
-  larger_apogee: NonNegative,
-  coasts: Coasts,
-  slower_rod_speed: NonNegative,
-  delay: Span?,
+// The first of these that applies. Each holds just what's known of such a motor.
+pub type Finding =
+  | too_wide
+  | no_flight(FlightError)
+  | out_of_limits(Breach, Values, delay: Span?)
+  | plugged(Values)
+  | no_delay_fits(Values)
+  | suits(Suitable)
+
+pub type Breach = too_slow | too_fast | above_ceiling
+
+// The apogees are rounded as they're printed.
+pub data Values { flights: Flights, smaller_apogee: NonNegative, larger_apogee: NonNegative }
+
+pub data Suitable { values: Values, delay: Span, request: Request }
+
+pub fn Suitable.plan(self) -> Plan {
+  Plan { flights: @values.flights, advice: :recommend(@delay) }
 }
 
-pub type Note =
-  | too_wide
-  | stays_on_pad
-  | intractable
-  | too_slow
-  | too_fast
-  | above_ceiling
-  | plugged
-  | no_delay_fits
-  | suits(Request, Plan)
+pub fn Trial.values(self) -> Values? {
+  match @finding {
+    :too_wide | :no_flight(_) => none
+    :out_of_limits(_, values, _) | :plugged(values) | :no_delay_fits(values) => values
+    :suits(suitable) => suitable.values
+  }
+}
+
+pub fn Trial.delay(self) -> Span? {
+  match @finding {
+    :too_wide | :no_flight(_) | :plugged(_) | :no_delay_fits(_) => none
+    :out_of_limits(_, _, chosen) => chosen
+    :suits(suitable) => suitable.delay
+  }
+}
 
 // All that the flyer asks of a motor.
 pub spec fn is_safe(setup: Setup, motor: Motor) -> Bool {
@@ -61,70 +76,63 @@ pub fn run(setup: Setup, motor: Motor) -> Trial {
   claim terminates
   claim never panics
   claim result.title == motor.header.title
-  claim (result.note is :suits(_, _)) == is_safe(setup, motor)
-  claim (result.note is :too_wide) == (motor.header.diameter > setup.mount)
-  claim (result.values is none) == (result.note is :too_wide | :stays_on_pad | :intractable)
+  claim (result.finding is :suits(_)) == is_safe(setup, motor)
+  claim (result.finding is :too_wide) == (motor.header.diameter > setup.mount)
+  claim (result.values() is none) == (result.finding is :too_wide | :no_flight(_))
 
   // The values are those of this motor's own flights.
-  claim if result.values is some(values) {
+  spec settings = setup.settings
+  claim if result.values() is some(values) {
     setup.loaded_with(motor) returns rocket
-      and plan.fly_both(rocket, setup.settings.drag, setup.settings.rod) returns flights
+      and plan.fly_both(rocket, settings.drag, settings.rod) returns flights
       and as_printed(flights.low_drag.apogee.altitude.v) returns low
       and as_printed(flights.high_drag.apogee.altitude.v) returns high
       and values.smaller_apogee == min(low, high)
       and values.larger_apogee == max(low, high)
-      and values.coasts == flights.coasts
-      and values.slower_rod_speed == flights.slower_rod_speed
-      and (result.note is :too_slow) == (flights.slower_rod_speed < setup.settings.least_rod_speed)
+      and identical(values.flights, flights)
+      and (result.finding is :out_of_limits(:too_slow, _, _))
+        == (flights.slower_rod_speed < settings.least_rod_speed)
   }
 
   // Even a motor that doesn't suit has the delay that the flyer's aim picks from its own.
-  claim if result.values is some(values) {
-    if motor.header.delays is some(delays)
-        and delay.choose(delays, values.coasts, setup.settings.tolerance, setup.settings.aim)
-          is :recommend(chosen) {
-      values.delay == chosen
-    } else {
-      values.delay is none
-    }
+  claim if result.values() is some(values)
+      and motor.header.delays is some(delays)
+      and delay.choose(delays, values.flights.coasts, settings.tolerance, settings.aim)
+        is :recommend(chosen) {
+    result.delay() == chosen
+  } else {
+    result.delay() is none
   }
 
-  // The plan is for this motor, and recommends the delay that's in its values.
-  claim if result.note is :suits(request, planned) {
-    identical(request.rocket, setup.loaded_with(motor))
-      and identical(request.settings, setup.settings)
-      and motor.header.delays == request.delays
+  // The plan is the one that this motor would get by itself.
+  claim if result.finding is :suits(suitable) {
+    identical(suitable.request.rocket, setup.loaded_with(motor))
+      and identical(suitable.request.settings, settings)
+      and motor.header.delays == suitable.request.delays
       and identical(
-        planned.flights,
-        plan.fly_both(request.rocket, setup.settings.drag, setup.settings.rod),
+        suitable.plan().flights,
+        plan.fly_both(suitable.request.rocket, settings.drag, settings.rod),
       )
-      and planned.advice == delay.choose(
-        request.delays, planned.flights.coasts, setup.settings.tolerance, setup.settings.aim,
+      and suitable.plan().advice == delay.choose(
+        suitable.request.delays,
+        suitable.plan().flights.coasts,
+        settings.tolerance,
+        settings.aim,
       )
-      and planned.advice is :recommend(chosen)
-      and result.values?.delay == chosen
+      and suitable.plan().advice is :recommend(chosen)
+      and result.delay() == chosen
   }
 
-  title = motor.header.title
-  if motor.header.diameter > setup.mount { return Trial { title, values: none, note: :too_wide } }
-
-  fly_motor(setup, motor) catch e {
-    note: Note = match e {
-      :stays_on_pad => :stays_on_pad
-      :intractable => :intractable
-    }
-
-    Trial { title, values: none, note }
-  }
+  finding = try_motor(setup, motor) catch e { Finding.no_flight(e) }
+  Trial { title: motor.header.title, finding }
 }
 
-// The aim changes neither whether a motor suits, nor any of its values but the delay.
+// The aim changes neither whether a motor suits, nor any of its values.
 pub proof fn aim_only_changes_delay(setup: Setup, motor: Motor, aim: Aim) {
-  claim (run(setup.with_aim(aim), motor).note is :suits(_, _))
-    == (run(setup, motor).note is :suits(_, _))
-  claim if run(setup, motor).values is some(values) {
-    run(setup.with_aim(aim), motor).values is some(other)
-      and Values { ..other, delay: values.delay } == values
+  claim (run(setup.with_aim(aim), motor).finding is :suits(_))
+    == (run(setup, motor).finding is :suits(_))
+  claim if run(setup, motor).values() is some(values) {
+    run(setup.with_aim(aim), motor).values() is some(other) and identical(other, values)
   }
 }
 
@@ -132,40 +140,37 @@ spec fn Setup.with_aim(self, aim: Aim) -> Setup {
   Setup { ..self, settings: Settings { ..@settings, aim } }
 }
 
-fn fly_motor(setup: Setup, motor: Motor) -> Trial {
+fn try_motor(setup: Setup, motor: Motor) -> Finding {
+  if motor.header.diameter > setup.mount { return :too_wide }
+
   rocket = setup.loaded_with(motor)
-  flights = plan.fly_both(rocket, setup.settings.drag, setup.settings.rod)
+  values = measure(rocket, setup.settings)
+  chosen = choose_delay(motor, values.flights.coasts, setup.settings)
+  if setup.first_breach(values) is some(breach) { return :out_of_limits(breach, values, chosen) }
+
+  delays = motor.header.delays else return :plugged(values)
+  fitting = chosen else return :no_delay_fits(values)
+  request = Request { rocket, delays, settings: setup.settings }
+  :suits(Suitable { values, delay: fitting, request })
+}
+
+fn measure(rocket: Rocket, settings: Settings) -> Values {
+  flights = plan.fly_both(rocket, settings.drag, settings.rod)
   low = as_printed(flights.low_drag.apogee.altitude.v)
   high = as_printed(flights.high_drag.apogee.altitude.v)
-  advice = motor.header.delays.map(
-    delays => delay.choose(delays, flights.coasts, setup.settings.tolerance, setup.settings.aim)
-  )
-  values = Values {
-    smaller_apogee: min(low, high),
-    larger_apogee: max(low, high),
-    coasts: flights.coasts,
-    slower_rod_speed: flights.slower_rod_speed,
-    delay: if advice is some(:recommend(chosen)) { chosen } else { none },
-  }
+  Values { flights, smaller_apogee: min(low, high), larger_apogee: max(low, high) }
+}
 
-  note: Note = if flights.leaves_rod_below(setup.settings.least_rod_speed) {
-    :too_slow
-  } else if flights.reaches_drag_rise() {
-    :too_fast
-  } else if setup.ceiling is some(ceiling) and values.larger_apogee > ceiling {
-    :above_ceiling
-  } else {
-    match (motor.header.delays, values.delay) {
-      (none, _) => :plugged
-      (some(_), none) => :no_delay_fits
-      (some(delays), some(chosen)) => :suits(
-        Request { rocket, delays, settings: setup.settings },
-        Plan { flights, advice: :recommend(chosen) },
-      )
-    }
-  }
+fn choose_delay(motor: Motor, coasts: Coasts, settings: Settings) -> Span? {
+  advice = delay.choose(try motor.header.delays, coasts, settings.tolerance, settings.aim)
+  if advice is :recommend(chosen) { chosen } else { none }
+}
 
-  Trial { title: motor.header.title, values, note }
+fn Setup.first_breach(self, values: Values) -> Breach? {
+  if values.flights.leaves_rod_below(@settings.least_rod_speed) { return :too_slow }
+  if values.flights.reaches_drag_rise() { return :too_fast }
+  if @ceiling is some(ceiling) and values.larger_apogee > ceiling { return :above_ceiling }
+  none
 }
 
 // The masses can only be out of range if they overflow.

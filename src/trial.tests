@@ -4,23 +4,20 @@ import ./plan { DragRange }
 fn c6(delays: Str = "3-5-7") -> Motor { motor_of("C6 18 70 {delays} 0.011 0.023 Example") }
 
 fn values_of(setup: Setup, motor: Motor) -> Values {
-  run(setup, motor).values else panic("this motor flies")
+  run(setup, motor).values() else panic("this motor flies")
 }
 
 test "a motor that suits has the plan that it would get by itself" {
-  trial = run(usual_setup, c6())
-  expect trial.values == Values {
-    smaller_apogee: 258.6,
-    larger_apogee: 289.2,
-    coasts: Coasts { low_drag: 5.717, high_drag: 5.231 },
-    slower_rod_speed: 16.2,
-    delay: 5,
-  }
+  :suits(suitable) = run(usual_setup, c6()).finding else panic("it suits")
+  Suitable { values, request, .. } = suitable
+  expect values.smaller_apogee == 258.6 and values.larger_apogee == 289.2
+  expect values.flights.coasts == Coasts { low_drag: 5.717, high_drag: 5.231 }
+  expect values.flights.slower_rod_speed == 16.2
+  expect suitable.delay == 5
 
-  :suits(request, planned) = trial.note else panic("it suits")
   expect request.rocket.dry_mass.is_near(70.0, 1e-12)
   expect request.rocket.propellant.is_near(11.0, 1e-12)
-  expect planned == plan.make(request)
+  expect suitable.plan() == plan.make(request)
 }
 
 test "a value that's printed the same as its limit passes" {
@@ -28,10 +25,11 @@ test "a value that's printed the same as its limit passes" {
   settings = Settings { ..usual_settings, least_rod_speed: 16.2 }
   exact = Setup { ..usual_setup, mount: 18.0, ceiling: 289.2, settings }
   faster = Settings { ..settings, least_rod_speed: 16.200_001 }
-  expect run(exact, c6()).note is :suits(_, _)
-  expect run(Setup { ..exact, mount: 17.999 }, c6()).note == :too_wide
-  expect run(Setup { ..exact, settings: faster }, c6()).note == :too_slow
-  expect run(Setup { ..exact, ceiling: 289.199_999 }, c6()).note == :above_ceiling
+  expect run(exact, c6()).finding is :suits(_)
+  expect run(Setup { ..exact, mount: 17.999 }, c6()).finding == :too_wide
+  expect run(Setup { ..exact, settings: faster }, c6()).finding is :out_of_limits(:too_slow, _, _)
+  expect run(Setup { ..exact, ceiling: 289.199_999 }, c6()).finding
+    is :out_of_limits(:above_ceiling, _, _)
 }
 
 test "the note is the first that applies" {
@@ -44,29 +42,30 @@ test "the note is the first that applies" {
     settings: Settings { ..usual_settings, least_rod_speed: 99.0 },
   }
 
-  expect run(setup, fast) == Trial { title: "Example H160", values: none, note: :too_wide }
+  expect run(setup, fast) == Trial { title: "Example H160", finding: :too_wide }
   setup.mount = 29.0
-  expect run(setup, fast) == Trial { title: "Example H160", values: none, note: :stays_on_pad }
+  expect run(setup, fast) == Trial { title: "Example H160", finding: :no_flight(:stays_on_pad) }
   setup.empty_mass = 58.0
   expect run(Setup { ..setup, diameter: 1e300 }, fast)
-    == Trial { title: "Example H160", values: none, note: :intractable }
-  expect run(setup, fast).note == :too_slow
+    == Trial { title: "Example H160", finding: :no_flight(:intractable) }
+  expect run(setup, fast).finding is :out_of_limits(:too_slow, _, _)
   setup.settings.least_rod_speed = 15.0
-  expect run(setup, fast).note == :too_fast
-  expect run(setup, c6("P")).note == :above_ceiling
+  expect run(setup, fast).finding is :out_of_limits(:too_fast, _, _)
+  expect run(setup, c6("P")).finding is :out_of_limits(:above_ceiling, _, _)
   setup.ceiling = none
-  expect run(setup, c6("P")).note == :plugged
-  expect run(setup, c6("3-P")).note == :no_delay_fits
+  expect run(setup, c6("P")).finding is :plugged(_)
+  expect run(setup, c6("3-P")).finding is :no_delay_fits(_)
 }
 
 test "a motor whose masses overflow can't be worked out" {
   masses = each("0.011 1e306", "1e306 1e306")
-  expect run(usual_setup, motor_of("C6 18 70 5 {masses} Example")).note == :intractable
+  expect run(usual_setup, motor_of("C6 18 70 5 {masses} Example")).finding
+    == :no_flight(:intractable)
 }
 
 fn speed_off(rod: Positive, low: NonNegative, high: NonNegative) -> F64 {
   settings = Settings { ..usual_settings, drag: DragRange { low, high }, rod }
-  values_of(Setup { ..usual_setup, settings }, c6()).slower_rod_speed
+  values_of(Setup { ..usual_setup, settings }, c6()).flights.slower_rod_speed
 }
 
 test "the speed off the rod is the slower end's, and is 0 if either end never gets there" {
@@ -92,5 +91,5 @@ test "the ceiling holds where more drag makes the higher flight" {
   }
 
   expect values_of(setup, motor).smaller_apogee == 1.0
-  expect run(setup, motor).note == :above_ceiling
+  expect run(setup, motor).finding is :out_of_limits(:above_ceiling, _, _)
 }
