@@ -148,14 +148,7 @@ fn Flight.speed_off_rod(self, segment: Segment, to: F64) -> F64 {
 
   claim never panics
 
-  var before = @time, after = to
-  for _ in 0..40 {
-    invariant @time <= before <= after <= to
-
-    middle = midpoint(before, after)
-    if @state_at(segment, middle).altitude.v > @rod { after = middle } else { before = middle }
-  }
-
+  (before, _) = @bisect(segment, to, state => state.altitude.v > @rod)
   @state_at(segment, before).velocity.v
 }
 
@@ -209,14 +202,7 @@ fn Flight.stop_at_turn_or_ground(edit self, segment: Segment, to: F64) {
   claim never panics
   claim @time >= old @time
 
-  var before = @time, after = to
-  for _ in 0..40 {
-    invariant @time <= before <= after <= to
-
-    middle = midpoint(before, after)
-    if @has_turned_or_landed(@state_at(segment, middle)) { after = middle } else { before = middle }
-  }
-
+  (before, after) = @bisect(segment, to, state => @has_turned_or_landed(state))
   if @state.velocity.v > 0.0 {
     peak = @peak_at(segment, before)
     if not @has_been_above(peak.altitude.v) { @highest = peak }
@@ -242,6 +228,28 @@ fn Flight.landed(self, thrust: F64) -> State {
 
 fn Flight.has_been_above(self, altitude: F64) -> Bool {
   @highest is some(peak) and peak.altitude.v > altitude
+}
+
+// This many halvings take the longest step down to 1e-14 s. That's about as finely as an F64 can
+// tell the time a minute into a flight, so more would add nothing that a report could show.
+const bisection_rounds = 40
+
+// Returns the times just before and just after something happens, given that it does so before
+// `to`.
+fn Flight.bisect(self, segment: Segment, to: F64, has_happened: fn(State) -> Bool) -> (F64, F64) {
+  proved require segment.start.time <= @time <= to <= segment.end.time
+
+  claim @time <= result.0 <= result.1 <= to
+
+  var before = @time, after = to
+  for _ in 0..bisection_rounds {
+    invariant @time <= before <= after <= to
+
+    middle = midpoint(before, after)
+    if has_happened(@state_at(segment, middle)) { after = middle } else { before = middle }
+  }
+
+  (before, after)
 }
 
 // Looks ahead to the time `to`, in two half steps.
