@@ -205,9 +205,16 @@ fn plain_density(altitude: F64) -> F64 {
   0.363918 * ((11_000.0 - altitude) / 6341.62).exp()
 }
 
-// A plain model that shares no code with `fly`. It takes tiny Euler steps, and returns the highest
-// altitude, its time, the fastest climb and the speed on first passing 1 m.
-fn Launch.plain_ascent(self, dt: F64 = 0.0001) -> (F64, F64, F64, F64) {
+// The altitude and the time are those of apogee, and the rod is 1 m long.
+data PlainAscent {
+  altitude: F64 = 0.0,
+  time: F64 = 0.0,
+  top_speed: F64 = 0.0,
+  rod_speed: F64 = 0.0,
+}
+
+// A plain model that shares no code with `fly`. It takes tiny Euler steps.
+fn Launch.plain_ascent(self, dt: F64 = 0.0001) -> PlainAscent {
   area = pi * (@millimeters / 2000.0).powi(2)
   var impulse = 0.0
   for index in 1..@pairs.size {
@@ -215,8 +222,8 @@ fn Launch.plain_ascent(self, dt: F64 = 0.0001) -> (F64, F64, F64, F64) {
     impulse += (before.1 + after.1) / 2.0 * (after.0 - before.0)
   }
 
-  var altitude = 0.0, velocity = 0.0, delivered = 0.0, best = (0.0, 0.0), tick = 0, next = 1
-  var top_speed = 0.0, rod_speed = 0.0
+  var altitude = 0.0, velocity = 0.0, delivered = 0.0, tick = 0, next = 1
+  var found = PlainAscent {}
   while next < @pairs.size or velocity > 0.0 {
     time = (F64(tick) + 0.5) * dt
     while next < @pairs.size and @pairs[next].0 < time { next += 1 }
@@ -234,28 +241,32 @@ fn Launch.plain_ascent(self, dt: F64 = 0.0001) -> (F64, F64, F64, F64) {
     altitude += velocity * dt
     delivered += thrust * dt
     tick += 1
-    if velocity > top_speed { top_speed = velocity }
-    if best.0 <= 1.0 < altitude { rod_speed = velocity }
-    if altitude > best.0 { best = (altitude, F64(tick) * dt) }
+    if velocity > found.top_speed { found.top_speed = velocity }
+    if found.altitude <= 1.0 < altitude { found.rod_speed = velocity }
+    if altitude > found.altitude {
+      found.altitude = altitude
+      found.time = F64(tick) * dt
+    }
+
     if altitude < 0.0 {
-      if best.0 > 1.0 { break }
+      if found.altitude > 1.0 { break }
       altitude = 0.0
       velocity = 0.0
     }
   }
 
-  (best.0, best.1, top_speed, rod_speed)
+  found
 }
 
 fn Launch.expect_plain_ascent(self) {
   Ascent { apogee, top_speed, rod_speed } = fly(@rocket(), @drag_coefficient, rod: 1.0)
-  (altitude, time, speed, off_the_rod) = @plain_ascent()
-  expect apogee.altitude.v.is_near(altitude, altitude * 0.0005)
-  expect apogee.time.v.is_near(time, 0.001)
-  expect top_speed.is_near(speed, speed * 0.0005)
+  plain = @plain_ascent()
+  expect apogee.altitude.v.is_near(plain.altitude, plain.altitude * 0.0005)
+  expect apogee.time.v.is_near(plain.time, 0.001)
+  expect top_speed.is_near(plain.top_speed, plain.top_speed * 0.0005)
 
   // The model's speed changes by up to 0.02 m/s in one of its steps.
-  expect rod_speed.is_near(off_the_rod, 0.02)
+  expect rod_speed.is_near(plain.rod_speed, 0.02)
 }
 
 fn Launch.expect_true_slopes(self) {
@@ -406,7 +417,7 @@ fn Hop.launch(self) -> Launch {
 test "the ground stops a hop, whenever the main pulse comes" {
   set_time_limit(120s)
   hop = Hop { spike: 3, pause_us: each(1..=60) * 500, rise_ms: each(5, 20), pulse: 10 }
-  (_, time, _, _) = hop.launch().plain_ascent(dt: 1e-6)
+  time = hop.launch().plain_ascent(dt: 1e-6).time
   expect apogee_of(hop.launch().rocket(), 0.75).time.v.is_near(time, 2e-5)
 }
 
@@ -420,7 +431,7 @@ test "a flight that starts with a hop doesn't depend on the length of its steps"
 
 test "a hop that only grazes the ground has the right time to apogee" {
   launch = Hop { spike: 4, pause_us: 48_418, rise_ms: 2, pulse: 13 }.launch()
-  expect apogee_of(launch.rocket(), 0.75).time.v.is_near(launch.plain_ascent(dt: 1e-7).1, 0.0005)
+  expect apogee_of(launch.rocket(), 0.75).time.v.is_near(launch.plain_ascent(dt: 1e-7).time, 0.0005)
 }
 
 test "the ground stops a rocket that turns twice within a hundredth of a second" {
@@ -448,33 +459,33 @@ test "the ground stops a rocket that turns twice within a hundredth of a second"
     pairs,
   }
 
-  expect apogee_of(launch.rocket(), 0.0).time.v.is_near(launch.plain_ascent(dt: 1e-7).1, 2e-5)
+  expect apogee_of(launch.rocket(), 0.0).time.v.is_near(launch.plain_ascent(dt: 1e-7).time, 2e-5)
 }
 
-// Returns the top speed of a 1 kg rocket with no drag, whose mass hardly changes.
-fn top_speed_on(pairs: [(F64, F64)]) -> F64 {
-  fly(rocket_of(1000.0, 25.0, 1e-9, pairs), 0.0, rod: 1.0).top_speed
+// Flies a 1 kg rocket with no drag, whose mass hardly changes.
+fn ideal_ascent(pairs: [(F64, F64)], rod: F64 = 1.0) -> Ascent {
+  fly(rocket_of(1000.0, 25.0, 1e-9, pairs), 0.0, rod)
 }
 
 test "the top speed is at burnout if the thrust stops all at once" {
-  expect top_speed_on([(0.0, 100.0), (3.0, 100.0)]).is_near(3.0 * (100.0 - g), 1e-6)
+  expect ideal_ascent([(0.0, 100.0), (3.0, 100.0)]).top_speed.is_near(3.0 * (100.0 - g), 1e-6)
 }
 
 test "the top speed is where thrust falls to the weight, wherever that is within a step" {
   (newtons, tail) = (each(11.0, 20.0, 300.0), each(0.004, 0.01, 0.017, 0.123, 2.0))
   gained_in_tail = (newtons - g) / 2.0 * tail * (1.0 - g / newtons)
-  expect top_speed_on([(0.0, newtons), (1.0, newtons), (1.0 + tail, 0.0)])
+  expect ideal_ascent([(0.0, newtons), (1.0, newtons), (1.0 + tail, 0.0)]).top_speed
     .is_near(newtons - g + gained_in_tail, 1e-6)
 }
 
 test "a fall doesn't count toward the top speed, but a climb after apogee does" {
   // It peaks at 40 s and 3.9 km, and is falling at 245 m/s by 65 s.
   slow_climb: List<(F64, F64)> = [(0.0, 2.0 * g), (20.0, 2.0 * g), (20.000_001, 0.0)]
-  expect top_speed_on(slow_climb + [(65.0, 0.0), (65.1, 1e-9)]).is_near(20.0 * g, 1e-4)
+  expect ideal_ascent(slow_climb + [(65.0, 0.0), (65.1, 1e-9)]).top_speed.is_near(20.0 * g, 1e-4)
 
   // This pulse turns that fall into a climb at 216 m/s, which ends below the first peak.
   pulse: List<(F64, F64)> = [(65.0, 0.0), (65.000_001, 48.0 * g), (66.000_001, 48.0 * g)]
-  ascent = fly(rocket_of(1000.0, 25.0, 1e-9, slow_climb + pulse), 0.0, rod: 1.0)
+  ascent = ideal_ascent(slow_climb + pulse)
   expect ascent.apogee.time.v.is_near(40.0, 1e-4) and ascent.top_speed.is_near(22.0 * g, 1e-3)
 }
 
@@ -497,30 +508,25 @@ test "the top speed doesn't depend on the length of the steps" (dash: Dash) {
   expect speeds[0].is_near(speeds[1], 0.001)
 }
 
-// Returns the speed off the rod of a 1 kg rocket with no drag, whose mass hardly changes.
-fn rod_speed_on(pairs: [(F64, F64)], rod: F64) -> F64 {
-  fly(rocket_of(1000.0, 25.0, 1e-9, pairs), 0.0, rod).rod_speed
-}
-
 test "the speed off the rod is read at the rod's end, wherever that is within a step" {
   (newtons, rod) = (each(20.0, 300.0, 50_000.0), each(1e-6, 0.3, 1.0, 1.1, 2.5))
-  expect rod_speed_on([(0.0, newtons), (1.0, newtons)], rod)
+  expect ideal_ascent([(0.0, newtons), (1.0, newtons)], rod).rod_speed
     .is_near((2.0 * (newtons - g) * rod).sqrt(), 1e-6)
 }
 
 test "a rocket can coast off the rod, and its speed is 0 if it never gets that far" {
   // It burns out at g / 2 meters, and peaks at g meters.
   (burn, rod) = ([(0.0, 2.0 * g), (1.0, 2.0 * g)], each(6.0, 9.8, g - 1e-6))
-  expect rod_speed_on(burn, rod).is_near((2.0 * g * (g - rod)).sqrt(), 1e-6)
-  expect rod_speed_on(burn, g + 1e-6) == 0.0
+  expect ideal_ascent(burn, rod).rod_speed.is_near((2.0 * g * (g - rod)).sqrt(), 1e-6)
+  expect ideal_ascent(burn, g + 1e-6).rod_speed == 0.0
 }
 
 test "only the first climb past the rod counts" {
   // The hop peaks at 0.098 m, and the rocket is at rest again when the main pulse comes.
   hop: List<(F64, F64)> = [(0.0, 2.0 * g), (0.1, 2.0 * g), (0.100_000_001, 0.0)]
   pairs = hop + [(2.0, 0.0), (2.000_000_001, 11.0 * g), (3.0, 11.0 * g)]
-  expect rod_speed_on(pairs, 0.04).is_near((2.0 * g * 0.04).sqrt(), 1e-6)
-  expect rod_speed_on(pairs, 0.1).is_near((20.0 * g * 0.1).sqrt(), 1e-6)
+  expect ideal_ascent(pairs, 0.04).rod_speed.is_near((2.0 * g * 0.04).sqrt(), 1e-6)
+  expect ideal_ascent(pairs, 0.1).rod_speed.is_near((20.0 * g * 0.1).sqrt(), 1e-6)
 }
 
 test "the rod's length changes nothing but the speed off it" (sample: Sample, centimeters: u16) {
