@@ -9,7 +9,7 @@ pub data Point { time: NonNegative, thrust: NonNegative }
 pub data Segment { start: Point, end: Point } where start.time < end.time
 
 pub fn Segment.thrust_at(self, time: F64) -> F64 {
-  require @start.time <= time <= @end.time
+  // Every caller has to prove this, so thrust is never read outside its segment.
   proved require @start.time <= time <= @end.time
 
   claim result <= max(@start.thrust, @end.thrust)
