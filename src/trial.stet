@@ -38,6 +38,8 @@ pub fn Suitable.plan(self) -> Plan {
 }
 
 pub fn Trial.values(self) -> Values? {
+  claim (result is none) == (@finding is :too_wide | :no_flight(_))
+
   match @finding {
     :too_wide | :no_flight(_) => none
     :out_of_limits(_, values, _) | :plugged(values) | :no_delay_fits(values) => values
@@ -78,7 +80,6 @@ pub fn run(setup: Setup, motor: Motor) -> Trial {
   claim result.title == motor.header.title
   claim (result.finding is :suits(_)) == is_safe(setup, motor)
   claim (result.finding is :too_wide) == (motor.header.diameter > setup.mount)
-  claim (result.values() is none) == (result.finding is :too_wide | :no_flight(_))
 
   // The values are those of this motor's own flights.
   spec settings = setup.settings
