@@ -39,6 +39,9 @@ pub fn Suitable.plan(self) -> Plan {
 
 pub fn Trial.values(self) -> Values? {
   claim (result is none) == (@finding is :too_wide | :no_flight(_))
+  claim if @finding is :suits(suitable) {
+    result is some(values) and identical(values, suitable.values)
+  }
 
   match @finding {
     :too_wide | :no_flight(_) => none
