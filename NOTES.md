@@ -48,7 +48,7 @@ The flight:
 - Apogee is the highest point of the whole flight, even if it comes before burnout.
 - A rocket that sinks back without having climbed above 1 m can lift off again, however long its rod
   is. From any higher, it has crashed, and later thrust doesn't lift it.
-- The speed off the rod is read on the first climb past the rod's end, even if that's only a hop.
+- A hop that passes the top of the rod counts as the first climb past it.
 - The top speed is that of a climb at any moment, even before burnout. A fall doesn't count.
 - A flight can't be worked out if its numbers overflow, which includes a motor's masses, or if it
   needs over two million steps more than its curve has segments. That's about five hours of ordinary
@@ -57,12 +57,9 @@ The flight:
 The report:
 - Times are judged as they're printed, to the millisecond, and a miss that equals the tolerance fits.
 - "The best misses by" is always about the closest delay.
-- The warnings follow the recommendation, or the reason that there's none: first speed, then a low
-  flight, then the rod. None changes the delay or the exit code.
 
 Comparisons:
-- `--empty-mass` is what asks for a comparison, even of one motor. A motor that's given twice has two
-  rows.
+- A comparison can be of one motor, and a motor that's given twice has two rows.
 - Two motors tie if their smaller apogees are printed the same, to a tenth.
 - The smaller apogee and the smaller ideal delay each come first, even if they're from different
   ends of the drag range.
