@@ -149,11 +149,8 @@ const speed_warning = "Warning: the rocket climbs faster than 270 m/s, where dra
 const low_flight_warning =
   "Warning: the flight is so low that the rocket may hit the ground before the charge fires.\n"
 
-// What follows the speed in the rod warning.
-const rod_warning_end = " m/s, so it may not fly straight.\n"
-
 fn rod_warning(speed: F64) -> Text {
-  "Warning: the rocket leaves the rod at only {speed.to_fixed(1)}{rod_warning_end}"
+  "Warning: the rocket leaves the rod at only {speed.to_fixed(1)} m/s, so it may not fly straight.\n"
 }
 
 // Returns a line for each warning that applies.
@@ -191,6 +188,9 @@ spec fn line_if(applies: Bool, line: [u8]) -> [u8] {
   if applies { line } else { [] }
 }
 
+// Only claims use this. It's apart from `rod_warning`, so that they check its wording.
+const rod_warning_end = " m/s, so it may not fly straight.\n"
+
 pub spec fn warns_of_rod(text: [u8]) -> Bool { text.ends_with(rod_warning_end) }
 
 spec fn ends_unlike_warnings(text: [u8]) -> Bool {
@@ -200,7 +200,7 @@ spec fn ends_unlike_warnings(text: [u8]) -> Bool {
 }
 
 // Whether they differ at any place, counting from their ends. That still holds with other text in
-// front, and the prover finds the place itself, so a message can be reworded freely.
+// front, and the prover finds the place itself, so no proof depends on a particular letter.
 spec fn ends_unlike(text: [u8], ending: [u8]) -> Bool {
   claim if result { not text.ends_with(ending) }
 
